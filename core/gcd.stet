@@ -1,0 +1,89 @@
+// Greatest common divisors. The one in `big` claims nothing about its result, and the proof that
+// each fraction has just one form needs a claim.
+import big { Nat }
+
+// Euclid's definition.
+pub spec fn gcd(a: Int, b: Int) -> Int {
+  decreases max(b, 0)
+  claim if a >= 0 and (a > 0 or b > 0) { result > 0 }
+
+  if b <= 0 { a } else { gcd(b, a % b) }
+}
+
+pub fn of_nats(a: Nat, b: Nat) -> Nat {
+  claim result.value() == gcd(a.value(), b.value())
+
+  var dividend = copy a, divisor = copy b
+  loop {
+    invariant gcd(dividend.value(), divisor.value()) == gcd(a.value(), b.value())
+    decreases divisor.value()
+
+    // Most amounts fit in a word, and then the remaining steps needn't allocate.
+    if dividend.to_u64() is some(x) and divisor.to_u64() is some(y) {
+      return Nat.from_u64(of_words(x, y))
+    }
+
+    division = dividend.div_rem(divisor) else return dividend
+    dividend = replace(edit divisor, division.remainder)
+  }
+}
+
+fn of_words(a: u64, b: u64) -> u64 {
+  claim result == gcd(a, b)
+
+  var dividend = a, divisor = b
+  while divisor != 0 {
+    invariant gcd(dividend, divisor) == gcd(a, b)
+    decreases divisor
+
+    remainder = dividend % divisor
+    dividend = divisor
+    divisor = remainder
+  }
+
+  dividend
+}
+
+pub proof fn divides_both(a: Int, b: Int) {
+  require a >= 0, b >= 0, a > 0 or b > 0
+  decreases b
+  claim a == a / gcd(a, b) * gcd(a, b) and b == b / gcd(a, b) * gcd(a, b)
+
+  g = gcd(a, b)
+  if b > 0 {
+    divides_both(b, a % b)
+    quotient = a / b * (b / g) + a % b / g
+    prove a == quotient * g
+    division_is_unique(a, g, quotient, 0)
+  }
+}
+
+pub proof fn scales(a: Int, b: Int, factor: Int) {
+  require a >= 0, b >= 0, factor > 0
+  decreases b
+  claim gcd(a * factor, b * factor) == gcd(a, b) * factor
+
+  if b > 0 {
+    scales(b, a % b, factor)
+    division_is_unique(a * factor, b * factor, a / b, a % b * factor)
+  }
+}
+
+// Dividing by the gcd leaves no common factor.
+pub proof fn reduces(a: Int, b: Int) {
+  require a >= 0, b > 0
+  claim gcd(a / gcd(a, b), b / gcd(a, b)) == 1
+
+  divides_both(a, b)
+  scales(a / gcd(a, b), b / gcd(a, b), gcd(a, b))
+}
+
+// If a/b and c/d are equal and both in lowest terms, they're written the same.
+pub proof fn lowest_terms_are_unique(a: Int, b: Int, c: Int, d: Int) {
+  require a >= 0, b > 0, c >= 0, d > 0
+  require gcd(a, b) == 1, gcd(c, d) == 1, a * d == c * b
+  claim a == c and b == d
+
+  scales(a, b, d)
+  scales(c, d, b)
+}
