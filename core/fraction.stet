@@ -1,0 +1,174 @@
+// Exact fractions, which every amount, factor and zero is made of.
+import big { Integer }
+import ./gcd as euclid { gcd }
+
+// The most bits that a numerator or a denominator may have, in lowest terms. That's about 1,233
+// digits, and enough for any F64. Without a limit, repeated arithmetic would silently get slower
+// and slower.
+pub const max_bits = 4096
+
+// An exact answer needed more than `max_bits`, or a dimension's exponent didn't fit in an Int.
+pub data Overflow {}
+
+Overflow is Shown {
+  fn text(self) -> Text { "the exact answer is too large to represent" }
+}
+
+pub data DivisionByZero {}
+
+DivisionByZero is Shown {
+  fn text(self) -> Text { "division by zero" }
+}
+
+// A rational number. It's always in lowest terms, so `==` compares values.
+pub type Fraction { pub readonly numerator: Integer, pub readonly denominator: Integer }
+  claim @bottom() > 0 and gcd(@top().abs(), @bottom()) == 1
+  claim within_limit(@top(), @bottom())
+
+Fraction is Equal
+
+// Prints as "3" or "-5/9".
+Fraction is Shown {
+  fn text(self) -> Text {
+    if @is_whole() { "{@numerator}" } else { "{@numerator}/{@denominator}" }
+  }
+}
+
+// As with `/`, a zero denominator is the caller's mistake. For one from outside, use `div`.
+pub fn Fraction.new(numerator: Int, denominator: Int = 1) -> Fraction {
+  require denominator != 0
+  claim result.equals(numerator, denominator)
+
+  Fraction.from_big(Integer.from_int(numerator), Integer.from_int(denominator)) catch _ {
+    panic("an Int is within the limit")
+  }
+}
+
+pub fn Fraction.from_big(numerator: Integer, denominator: Integer) -> Fraction
+    fails DivisionByZero | Overflow {
+  claim (fails DivisionByZero) == (denominator.value() == 0)
+  claim if denominator.value() != 0 { succeeds == fits(numerator.value(), denominator.value()) }
+  claim if succeeds { result.equals(numerator.value(), denominator.value()) }
+
+  if denominator.is_zero() { fail DivisionByZero {} }
+  if denominator.negative {
+    reduce(numerator.neg(), denominator.neg())
+  } else {
+    reduce(numerator, denominator)
+  }
+}
+
+// All arithmetic ends here, so only an answer in lowest terms is ever held to the limit.
+fn reduce(top: Integer, bottom: Integer) -> Fraction fails Overflow {
+  proved require bottom.value() > 0
+  claim succeeds == fits(top.value(), bottom.value())
+  claim if succeeds { result.equals(top.value(), bottom.value()) }
+
+  proof euclid.divides_both(top.value().abs(), bottom.value())
+  proof euclid.reduces(top.value().abs(), bottom.value())
+  common = euclid.of_nats(top.magnitude, bottom.magnitude)
+  above = top.magnitude.div_rem(common)?.quotient else panic("a gcd is positive")
+  below = bottom.magnitude.div_rem(common)?.quotient else panic("a gcd is positive")
+  if above.bit_length() > max_bits or below.bit_length() > max_bits { fail Overflow {} }
+
+  Fraction {
+    numerator: Integer.from_sign_and_magnitude(top.negative, above),
+    denominator: below.to_integer(),
+  }
+}
+
+pub fn Fraction.is_whole(self) -> Bool {
+  claim result == (@bottom() == 1)
+
+  @denominator.to_int() == 1
+}
+
+// Returns -1, 0 or 1.
+pub fn Fraction.sign(self) -> Int {
+  claim result == @top().sign()
+
+  @numerator.sign()
+}
+
+// Returns -1, 0 or 1, as this is less than, equal to or greater than `other`.
+pub fn Fraction.compare(self, other: Fraction) -> Int {
+  claim result == (@top() * other.bottom() - other.top() * @bottom()).sign()
+
+  @numerator.mul(other.denominator).compare(other.numerator.mul(@denominator))
+}
+
+pub fn Fraction.neg(self) -> Fraction {
+  claim result.top() == -@top() and result.bottom() == @bottom()
+
+  Fraction { numerator: @numerator.neg(), denominator: @denominator }
+}
+
+pub fn Fraction.abs(self) -> Fraction {
+  claim result.top() == @top().abs() and result.bottom() == @bottom()
+
+  Fraction { numerator: @numerator.abs(), denominator: @denominator }
+}
+
+pub fn Fraction.add(self, other: Fraction) -> Fraction fails Overflow {
+  spec top = @top() * other.bottom() + other.top() * @bottom()
+  spec bottom = @bottom() * other.bottom()
+
+  claim succeeds == fits(top, bottom)
+  claim if succeeds { result.equals(top, bottom) }
+
+  sum = @numerator.mul(other.denominator).add(other.numerator.mul(@denominator))
+  reduce(sum, @denominator.mul(other.denominator))
+}
+
+pub fn Fraction.sub(self, other: Fraction) -> Fraction fails Overflow {
+  spec top = @top() * other.bottom() - other.top() * @bottom()
+  spec bottom = @bottom() * other.bottom()
+
+  claim succeeds == fits(top, bottom)
+  claim if succeeds { result.equals(top, bottom) }
+
+  @add(other.neg())
+}
+
+pub fn Fraction.mul(self, other: Fraction) -> Fraction fails Overflow {
+  claim succeeds == fits(@top() * other.top(), @bottom() * other.bottom())
+  claim if succeeds {
+    result.equals(@top() * other.top(), @bottom() * other.bottom())
+  }
+
+  reduce(@numerator.mul(other.numerator), @denominator.mul(other.denominator))
+}
+
+pub fn Fraction.div(self, other: Fraction) -> Fraction fails DivisionByZero | Overflow {
+  claim (fails DivisionByZero) == (other.top() == 0)
+  claim if other.top() != 0 {
+    succeeds == fits(@top() * other.bottom(), @bottom() * other.top())
+  }
+
+  claim if succeeds {
+    result.equals(@top() * other.bottom(), @bottom() * other.top())
+  }
+
+  Fraction.from_big(@numerator.mul(other.denominator), @denominator.mul(other.numerator))
+}
+
+// The claims are written in these terms, whose arithmetic has no limits.
+
+pub spec fn Fraction.top(self) -> Int { @numerator.value() }
+
+pub spec fn Fraction.bottom(self) -> Int { @denominator.value() }
+
+// Whether this is exactly top/bottom.
+pub spec fn Fraction.equals(self, top: Int, bottom: Int) -> Bool {
+  @top() * bottom == top * @bottom()
+}
+
+// Whether top/bottom is within the limit once it's in lowest terms.
+pub spec fn fits(top: Int, bottom: Int) -> Bool {
+  common = gcd(top.abs(), bottom.abs())
+  common > 0 and within_limit(top.abs() / common, bottom.abs() / common)
+}
+
+spec fn within_limit(top: Int, bottom: Int) -> Bool {
+  big.bit_size(top.abs()) <= max_bits and big.bit_size(bottom) <= max_bits
+}
