@@ -12,3 +12,4 @@ pub type Fraction = fraction.Fraction
 
 pub type Overflow = fraction.Overflow
 pub type DivisionByZero = fraction.DivisionByZero
+pub type NotANumber = fraction.NotANumber

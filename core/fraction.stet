@@ -1,5 +1,7 @@
 // Exact fractions, which every amount, factor and zero is made of.
-import big { Integer }
+part numerals
+
+import big { Integer, Nat }
 import ./gcd as euclid { gcd }
 
 // The most bits that a numerator or a denominator may have, in lowest terms. That's about 1,233
@@ -150,6 +152,23 @@ pub fn Fraction.div(self, other: Fraction) -> Fraction fails DivisionByZero | Ov
   }
 
   Fraction.from_big(@numerator.mul(other.denominator), @denominator.mul(other.numerator))
+}
+
+// Anything to the power 0 is 1.
+pub fn Fraction.pow(self, exponent: Int) -> Fraction fails DivisionByZero | Overflow {
+  var base = if exponent < 0 { Fraction(1).div(self) } else { copy self }
+  var product = Fraction(1), remaining = exponent
+  while remaining != 0 {
+    decreases remaining.abs()
+
+    if remaining % 2 != 0 { product = product.mul(base) }
+    remaining /= 2
+
+    // A last square that isn't needed could overflow when the answer doesn't.
+    if remaining != 0 { base = base.mul(base) }
+  }
+
+  product
 }
 
 // The claims are written in these terms, whose arithmetic has no limits.

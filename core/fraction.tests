@@ -34,3 +34,100 @@ test "only the answer has to fit, and not the steps to it" {
   expect large.div(large) == Fraction(1) and large.sub(large) == Fraction(0)
   expect Fraction.from_big(power_of_two(9001), power_of_two(9000)) == Fraction(2)
 }
+
+test "a power is repeated multiplication" (top: i8, bottom: i8, count: u8) {
+  if top == 0 or bottom == 0 { return }
+  base = Fraction(top, bottom)
+  var product = Fraction(1)
+  for _ in 0..count { product = product.mul(base) }
+  expect base.pow(count) == product and base.pow(-Int(count)) == Fraction(1).div(product)
+}
+
+test "powers at the extremes" {
+  expect Fraction(2).pow(4095).numerator == power_of_two(4095)
+  expect Fraction(2).pow(each(4096, -4096, Int.max_value(), Int.min_value())) fails Overflow {}
+  expect Fraction(-1).pow(Int.min_value()) == Fraction(1)
+  expect Fraction(-1).pow(Int.max_value()) == Fraction(-1)
+  expect Fraction(0).pow(0) == Fraction(1)
+  expect Fraction(0).pow(-1) fails DivisionByZero {}
+}
+
+expect Fraction.parse("-0.3048") == Fraction(-381, 1250)
+expect Fraction.parse(" +1200 ") == Fraction(1200)
+expect Fraction.parse(".5") == Fraction(1, 2) and Fraction.parse("5.") == Fraction(5)
+expect Fraction.parse("1.50e-3") == Fraction(3, 2000) and Fraction.parse("25E+2") == Fraction(2500)
+expect Fraction.parse("10/18") == Fraction(5, 9) and Fraction.parse("-1 1/2") == Fraction(-3, 2)
+expect Fraction.parse("1/0") fails DivisionByZero {}
+
+test "what isn't a number is refused" {
+  text = each(
+    "",
+    ".",
+    "-",
+    "--1",
+    "+-1",
+    "1e",
+    "e5",
+    "1e1.5",
+    "1.2.3",
+    "1,5",
+    "1 2",
+    "1/",
+    "/2",
+    "1/-2",
+    "1/2/3",
+    "1.5/2",
+    "1 -1/2",
+    "1 1 1/2",
+    "- 1/2",
+    "½",
+    "0x10",
+    "NaN",
+  )
+
+  expect Fraction.parse(text) fails NotANumber { input: text }
+}
+
+test "a long numeral is read if its value fits, and is refused quickly if not" {
+  zeros = "0".repeat(100_000)
+  expect Fraction.parse("{zeros}1.{zeros}") == Fraction(1)
+  expect Fraction.parse("0.{zeros}1e100001") == Fraction(1)
+  expect Fraction.parse("0e{"9".repeat(30)}") == Fraction(0)
+  expect Fraction.parse("{Integer.from_int(5).pow(4095)}e-4095") == Fraction(2).pow(-4095)
+  for text in ["1e1234", "1e-1234", "1e999999999999", "1e-{"9".repeat(30)}", "7".repeat(100_000)] {
+    expect Fraction.parse(text) fails Overflow {}
+  }
+}
+
+test "a fraction reads back from its text" (top: Integer, bottom: Integer) {
+  number = Fraction.from_big(top, bottom) catch _ { return }
+  expect Fraction.parse("{number}") == number
+}
+
+test "a decimal is its digits times a power of ten" (whole: u32, places: u16, exponent: i8) {
+  digits = Fraction(Int(whole) * 100_000 + places, 100_000)
+  text = "{whole}.{Int(places).zero_pad(5)}e{exponent}"
+  expect Fraction.parse(text) == digits.mul(Fraction(10).pow(exponent))
+}
+
+test "any text is read or refused, without a panic" (text: Text) {
+  _ = Fraction.parse(text) catch _ { return }
+}
+
+test "a finite float survives the trip through a fraction" (number: F64) {
+  if number.is_finite() {
+    expect Fraction.from_float(number).to_float() == number
+  } else {
+    expect Fraction.from_float(number) fails NotANumber { .. }
+  }
+}
+
+test "floats at the extremes" {
+  expect Fraction.from_float(0.1) == Fraction(1, 10)
+  for number in [F64.max_value(), F64.from_bits(1)] {
+    expect Fraction.from_float(number).to_float() == number
+  }
+
+  expect Fraction.from_float(F64.infinity()) fails NotANumber { .. }
+  expect Fraction(10).pow(309).to_float() is none
+}
