@@ -4,12 +4,17 @@ pub module
 
 must only panic explicitly
 
+import ./core/dimension
 import ./core/fraction
+
+pub type BaseDimension = dimension.BaseDimension
 
 pub const max_bits = fraction.max_bits
 
 pub type Fraction = fraction.Fraction
+pub type Dimension = dimension.Dimension
 
 pub type Overflow = fraction.Overflow
 pub type DivisionByZero = fraction.DivisionByZero
 pub type NotANumber = fraction.NotANumber
+pub type Incompatible = dimension.Incompatible
