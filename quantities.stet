@@ -6,6 +6,7 @@ must only panic explicitly
 
 import ./core/dimension
 import ./core/fraction
+import ./core/unit
 
 pub type BaseDimension = dimension.BaseDimension
 
@@ -13,8 +14,11 @@ pub const max_bits = fraction.max_bits
 
 pub type Fraction = fraction.Fraction
 pub type Dimension = dimension.Dimension
+pub type Unit = unit.Unit
+pub type Prefix = unit.Prefix
 
 pub type Overflow = fraction.Overflow
 pub type DivisionByZero = fraction.DivisionByZero
 pub type NotANumber = fraction.NotANumber
 pub type Incompatible = dimension.Incompatible
+pub type FactorNotPositive = unit.FactorNotPositive

@@ -65,6 +65,7 @@ fn reduce(top: Integer, bottom: Integer) -> Fraction fails Overflow {
   proved require bottom.value() > 0
   claim succeeds == fits(top.value(), bottom.value())
   claim if succeeds { result.equals(top.value(), bottom.value()) }
+  claim if succeeds { result.top().sign() == top.value().sign() }
 
   proof euclid.divides_both(top.value().abs(), bottom.value())
   proof euclid.reduces(top.value().abs(), bottom.value())
@@ -154,11 +155,23 @@ pub fn Fraction.div(self, other: Fraction) -> Fraction fails DivisionByZero | Ov
   Fraction.from_big(@numerator.mul(other.denominator), @denominator.mul(other.numerator))
 }
 
+// Returns self * factor + offset, where only the answer has to fit.
+internal fn Fraction.mul_add(self, factor: Fraction, offset: Fraction) -> Fraction fails Overflow {
+  claim if succeeds { result.is_multiply_add(self, factor, offset) }
+
+  below = @denominator.mul(factor.denominator)
+  above = @numerator.mul(factor.numerator).mul(offset.denominator).add(offset.numerator.mul(below))
+  reduce(above, below.mul(offset.denominator))
+}
+
 // Anything to the power 0 is 1.
 pub fn Fraction.pow(self, exponent: Int) -> Fraction fails DivisionByZero | Overflow {
+  claim if succeeds and @top() > 0 { result.top() > 0 }
+
   var base = if exponent < 0 { Fraction(1).div(self) } else { copy self }
   var product = Fraction(1), remaining = exponent
   while remaining != 0 {
+    invariant if @top() > 0 { base.top() > 0 and product.top() > 0 }
     decreases remaining.abs()
 
     if remaining % 2 != 0 { product = product.mul(base) }
@@ -179,11 +192,27 @@ pub spec fn Fraction.bottom(self) -> Int { @denominator.value() }
 
 // Whether this is exactly top/bottom.
 pub spec fn Fraction.equals(self, top: Int, bottom: Int) -> Bool {
+  opaque
   @top() * bottom == top * @bottom()
+}
+
+pub spec fn Fraction.is_product(self, a: Fraction, b: Fraction) -> Bool {
+  @equals(a.top() * b.top(), a.bottom() * b.bottom())
+}
+
+pub spec fn Fraction.is_quotient(self, a: Fraction, b: Fraction) -> Bool {
+  @equals(a.top() * b.bottom(), a.bottom() * b.top())
+}
+
+// Whether this is exactly a * b + c.
+pub spec fn Fraction.is_multiply_add(self, a: Fraction, b: Fraction, c: Fraction) -> Bool {
+  below = a.bottom() * b.bottom()
+  @equals(a.top() * b.top() * c.bottom() + c.top() * below, below * c.bottom())
 }
 
 // Whether top/bottom is within the limit once it's in lowest terms.
 pub spec fn fits(top: Int, bottom: Int) -> Bool {
+  opaque
   common = gcd(top.abs(), bottom.abs())
   common > 0 and within_limit(top.abs() / common, bottom.abs() / common)
 }

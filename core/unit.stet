@@ -1,0 +1,129 @@
+// Units and prefixes. Each unit knows its exact size in base units, so a conversion doesn't depend
+// on the route by which either unit was declared.
+import ./dimension { Dimension, Incompatible, check_same }
+import ./fraction { DivisionByZero, Fraction, Overflow }
+
+// A reading of x in this unit is x * factor + zero in base units, and a difference is x * factor.
+pub type Unit {
+  pub readonly symbol: Text,
+  pub readonly dimension: Dimension,
+  pub readonly factor: Fraction,
+  pub readonly zero: Fraction,
+}
+  claim @factor.top() > 0
+
+Unit is Equal
+
+Unit is Shown {
+  fn text(self) -> Text { @symbol }
+}
+
+// A factor of 0 couldn't be converted back, and a negative one would reverse comparisons.
+pub data FactorNotPositive { symbol: Text, factor: Fraction }
+
+FactorNotPositive is Shown {
+  fn text(self) -> Text {
+    "the factor of {@symbol} is {@factor}, and has to be positive"
+  }
+}
+
+pub data Prefix { symbol: Text, factor: Fraction }
+
+// Declares a base dimension, and returns its base unit.
+pub fn Unit.base(dimension_name: Str, symbol: Str) -> Unit {
+  dimension = Dimension.base(dimension_name, symbol)
+  Unit { symbol, dimension, factor: Fraction(1), zero: Fraction(0) }
+}
+
+// The unit of plain numbers, from which to derive a percent or a dozen.
+pub fn Unit.one() -> Unit {
+  Unit { symbol: "1", dimension: Dimension.scalar(), factor: Fraction(1), zero: Fraction(0) }
+}
+
+// Declares a unit that is `factor` of this one. `zero` is what this unit reads when the new one
+// reads 0, so by default the two share their zero.
+pub fn Unit.derive(self, symbol: Str, factor: Fraction, zero: Fraction = Fraction(0)) -> Unit
+    fails FactorNotPositive | Overflow {
+  claim (fails FactorNotPositive) == (factor.top() <= 0)
+  claim if succeeds { identical(result.dimension, @dimension) }
+  claim if succeeds { result.factor.is_product(factor, @factor) }
+  claim if succeeds { result.zero.is_multiply_add(zero, @factor, @zero) }
+
+  if factor.sign() <= 0 { fail FactorNotPositive { symbol, factor } }
+  Unit {
+    symbol,
+    dimension: @dimension,
+    factor: factor.mul(@factor),
+    zero: zero.mul_add(@factor, @zero),
+  }
+}
+
+// The zero is kept, so a reading of 20,000 m°C is 20 °C.
+pub fn Unit.prefixed(self, prefix: Prefix) -> Unit fails FactorNotPositive | Overflow {
+  @derive("{prefix.symbol}{grouped(@symbol, operators)}", prefix.factor)
+}
+
+// Returns the same unit under another symbol.
+pub fn Unit.named(self, symbol: Str) -> Unit { Unit { ..self, symbol } }
+
+// A product, quotient or power uses only its units' sizes, so J/°C is the same size as J/K. Its
+// zero is that of the base units.
+pub fn Unit.mul(self, other: Unit) -> Unit fails Overflow {
+  claim if succeeds { result.dimension.is_product(@dimension, other.dimension, 1) }
+  claim if succeeds { result.factor.is_product(@factor, other.factor) }
+
+  Unit {
+    symbol: "{grouped(@symbol, "/")}·{grouped(other.symbol, "/")}",
+    dimension: @dimension.mul(other.dimension),
+    factor: @factor.mul(other.factor),
+    zero: Fraction(0),
+  }
+}
+
+pub fn Unit.div(self, other: Unit) -> Unit fails Overflow {
+  claim if succeeds { result.dimension.is_product(@dimension, other.dimension, -1) }
+  claim if succeeds { result.factor.is_quotient(@factor, other.factor) }
+
+  Unit {
+    symbol: "{grouped(@symbol, "/")}/{grouped(other.symbol, "/·")}",
+    dimension: @dimension.div(other.dimension),
+    factor: other.count_in(@factor),
+    zero: Fraction(0),
+  }
+}
+
+pub fn Unit.pow(self, exponent: Int) -> Unit fails Overflow {
+  Unit {
+    symbol: "{grouped(@symbol, operators)}^{exponent}",
+    dimension: @dimension.pow(exponent),
+    factor: @factor.pow(exponent) catch DivisionByZero(_) { panic("a factor is positive") },
+    zero: Fraction(0),
+  }
+}
+
+// Returns how many of `other` make one of this unit.
+pub fn Unit.factor_to(self, other: Unit) -> Fraction fails Incompatible | Overflow {
+  claim (fails Incompatible) == (@dimension != other.dimension)
+  claim if succeeds { result.is_quotient(@factor, other.factor) }
+
+  check_same(@dimension, other.dimension)
+  other.count_in(@factor)
+}
+
+// Returns how many of this unit there are in an amount of base units.
+internal fn Unit.count_in(self, base_amount: Fraction) -> Fraction fails Overflow {
+  claim if succeeds { result.is_quotient(base_amount, @factor) }
+
+  base_amount.div(@factor) catch DivisionByZero(_) { panic("a factor is positive") }
+}
+
+const operators = "/·^²³"
+
+// Adds parentheses if a symbol has any of these characters. A thousand m^2 is k(m^2), not km^2.
+fn grouped(symbol: Str, characters: Str) -> Text {
+  if characters.chars.any(character => symbol.contains("{character}")) {
+    "({symbol})"
+  } else {
+    symbol
+  }
+}

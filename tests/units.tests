@@ -1,0 +1,65 @@
+// How units are declared, and the units that the other tests share.
+import quantities { FactorNotPositive, Fraction, Incompatible, Overflow, Prefix, Unit }
+
+pub const kilo = Prefix { symbol: "k", factor: Fraction(1000) }
+pub const milli = Prefix { symbol: "m", factor: Fraction(1, 1000) }
+
+pub const meter = Unit.base("length", "m")
+pub const inch = meter.derive("in", Fraction.parse("0.0254"))
+pub const foot = inch.derive("ft", Fraction(12))
+pub const yard = foot.derive("yd", Fraction(3))
+pub const mile = yard.derive("mi", Fraction(1760))
+
+pub const second = Unit.base("time", "s")
+pub const minute = second.derive("min", Fraction(60))
+pub const hour = minute.derive("h", Fraction(60))
+
+pub const kilogram = Unit.base("mass", "kg")
+pub const joule = kilogram.mul(meter.pow(2)).div(second.pow(2)).named("J")
+
+pub const kelvin = Unit.base("temperature", "K")
+pub const celsius = kelvin.derive("°C", Fraction(1), zero: Fraction.parse("273.15"))
+pub const fahrenheit = celsius.derive("°F", Fraction(5, 9), zero: Fraction(-160, 9))
+
+test "factors match the published ones" {
+  expect mile.factor_to(meter.prefixed(kilo)) == Fraction.parse("1.609344")
+  expect mile.div(hour).factor_to(meter.div(second)) == Fraction.parse("0.44704")
+  gallon = inch.pow(3).derive("gal", Fraction(231))
+  expect gallon.factor_to(meter.pow(3)) == Fraction.parse("0.003785411784")
+  expect fahrenheit.zero == Fraction.parse("459.67").mul(Fraction(5, 9))
+}
+
+test "factors far beyond 64 bits stay exact" {
+  electronvolt = joule.derive("eV", Fraction.parse("1.602176634e-19"))
+  quetta = Prefix { symbol: "Q", factor: Fraction(10).pow(30) }
+  expect electronvolt.factor_to(joule.prefixed(quetta)) == Fraction.parse("1.602176634e-49")
+  expect electronvolt.pow(100) fails Overflow {}
+}
+
+test "there's no factor between dimensions" {
+  expect foot.factor_to(
+    each(second, foot.pow(2), Unit.one(), Unit.base("length", "ft"))
+  ) fails Incompatible { .. }
+}
+
+test "a factor has to be positive" {
+  factor = Fraction(each(0, -1))
+  expect meter.derive("x", factor) fails FactorNotPositive { symbol: "x", factor }
+  expect meter.prefixed(Prefix { symbol: "x", factor }) fails FactorNotPositive { .. }
+}
+
+test "a prefix or a new name keeps the zero, and a product drops it" {
+  expect celsius.prefixed(milli).zero == celsius.zero and celsius.named("C").zero == celsius.zero
+  expect joule.div(celsius).named("J/K") == joule.div(kelvin)
+  expect celsius.mul(second).named("K·s") == kelvin.mul(second)
+  expect celsius.pow(2).named("K^2") == kelvin.pow(2)
+}
+
+test "a compound symbol can be read only one way" {
+  speed = meter.div(second)
+  expect "{speed}" == "m/s" and "{speed.div(second)}" == "(m/s)/s"
+  expect "{kilogram.mul(speed)}" == "kg·(m/s)" and "{kilogram.mul(meter.pow(2))}" == "kg·m^2"
+  expect "{joule.div(kilogram.mul(kelvin))}" == "J/(kg·K)" and "{speed.pow(-2)}" == "(m/s)^-2"
+  expect "{meter.pow(2).prefixed(kilo)}" == "k(m^2)" and "{meter.prefixed(kilo).pow(2)}" == "km^2"
+  expect "{Unit.one().div(second)}" == "1/s"
+}
