@@ -6,6 +6,7 @@ must only panic explicitly
 
 import ./core/dimension
 import ./core/fraction
+import ./core/quantity
 import ./core/unit
 
 pub type BaseDimension = dimension.BaseDimension
@@ -16,6 +17,7 @@ pub type Fraction = fraction.Fraction
 pub type Dimension = dimension.Dimension
 pub type Unit = unit.Unit
 pub type Prefix = unit.Prefix
+pub type Quantity = quantity.Quantity
 
 pub type Overflow = fraction.Overflow
 pub type DivisionByZero = fraction.DivisionByZero

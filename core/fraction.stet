@@ -114,10 +114,9 @@ pub fn Fraction.abs(self) -> Fraction {
 
 pub fn Fraction.add(self, other: Fraction) -> Fraction fails Overflow {
   spec top = @top() * other.bottom() + other.top() * @bottom()
-  spec bottom = @bottom() * other.bottom()
 
-  claim succeeds == fits(top, bottom)
-  claim if succeeds { result.equals(top, bottom) }
+  claim succeeds == fits(top, @bottom() * other.bottom())
+  claim if succeeds { result.is_sum(self, other) }
 
   sum = @numerator.mul(other.denominator).add(other.numerator.mul(@denominator))
   reduce(sum, @denominator.mul(other.denominator))
@@ -125,10 +124,9 @@ pub fn Fraction.add(self, other: Fraction) -> Fraction fails Overflow {
 
 pub fn Fraction.sub(self, other: Fraction) -> Fraction fails Overflow {
   spec top = @top() * other.bottom() - other.top() * @bottom()
-  spec bottom = @bottom() * other.bottom()
 
-  claim succeeds == fits(top, bottom)
-  claim if succeeds { result.equals(top, bottom) }
+  claim succeeds == fits(top, @bottom() * other.bottom())
+  claim if succeeds { result.is_difference(self, other) }
 
   @add(other.neg())
 }
@@ -194,6 +192,14 @@ pub spec fn Fraction.bottom(self) -> Int { @denominator.value() }
 pub spec fn Fraction.equals(self, top: Int, bottom: Int) -> Bool {
   opaque
   @top() * bottom == top * @bottom()
+}
+
+pub spec fn Fraction.is_sum(self, a: Fraction, b: Fraction) -> Bool {
+  @equals(a.top() * b.bottom() + b.top() * a.bottom(), a.bottom() * b.bottom())
+}
+
+pub spec fn Fraction.is_difference(self, a: Fraction, b: Fraction) -> Bool {
+  @equals(a.top() * b.bottom() - b.top() * a.bottom(), a.bottom() * b.bottom())
 }
 
 pub spec fn Fraction.is_product(self, a: Fraction, b: Fraction) -> Bool {

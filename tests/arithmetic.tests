@@ -1,0 +1,81 @@
+import quantities { DivisionByZero, Fraction, Incompatible, Overflow, Quantity, Unit }
+import ./units {
+  celsius, fahrenheit, foot, hour, inch, joule, kelvin, kilogram, meter, mile, second,
+}
+
+fn whole(amount: Int, unit: Unit) -> Quantity { Quantity(Fraction(amount), unit) }
+
+test "quantities in different units add, subtract and compare" {
+  expect whole(5, foot).add(whole(7, inch)).amount_in(meter) == Fraction.parse("1.7018")
+  expect whole(1, inch).sub(whole(1, foot)) == whole(11, inch).neg()
+  expect whole(-3, inch).abs() == whole(3, inch) and whole(1, foot) == whole(12, inch)
+  expect whole(1, meter).compare(whole(3, foot)) == 1
+  expect whole(1, meter).compare(whole(4, foot)) == -1
+  expect whole(1, foot).compare(whole(12, inch)) == 0
+}
+
+test "different dimensions never mix, even at zero" {
+  unit = each(second, meter.pow(2), Unit.one(), Unit.base("length", "ft"))
+  (length, other) = (whole(each(0, 1), meter), whole(each(0, 1), unit))
+  (left, right) = (meter.dimension, unit.dimension)
+  expect length.add(other) fails Incompatible { left, right }
+  expect length.sub(other) fails Incompatible { left, right }
+  expect length.compare(other) fails Incompatible { left, right }
+  expect length.amount_in(unit) fails Incompatible { left, right }
+  expect length != other
+}
+
+test "dimensions are carried through products, quotients and powers" {
+  speed = whole(30, mile).div(Quantity(Fraction(1, 2), hour))
+  expect speed.amount_in(foot.div(second)) == Fraction(88)
+  energy = whole(1000, kilogram).mul(speed.pow(2)).scale(Fraction(1, 2))
+  expect energy.amount_in(joule) == Fraction.parse("359720.57088")
+  percent = Unit.one().derive("%", Fraction(1, 100))
+  expect whole(3, inch).div(whole(1, foot)).amount_in(percent) == Fraction(25)
+}
+
+test "a rise of twenty degrees ignores the scale's zero" {
+  expect whole(20, celsius).amount_in(fahrenheit) == Fraction(36)
+  expect whole(20, celsius) == whole(20, kelvin)
+}
+
+test "what can't be exact is reported" {
+  expect whole(1, meter).div(whole(0, second)) fails DivisionByZero {}
+  expect whole(0, meter).pow(-1) fails DivisionByZero {}
+  huge = Quantity(Fraction(2).pow(4095), meter)
+  expect huge.add(huge) fails Overflow {}
+  expect huge.amount_in(inch) fails Overflow {}
+  expect whole(1, meter).pow(Int.max_value()).mul(whole(1, meter)) fails Overflow {}
+}
+
+test "a quantity prints exactly, in base units" {
+  expect "{whole(1, foot)}" == "381/1250 m" and "{whole(2, joule)}" == "2 m^2·kg/s^2"
+  expect "{whole(1, foot).div(whole(1, inch))}" == "12"
+}
+
+type Positive = u8 where it > 0
+
+// The hops are declared in one order and converted in another.
+test "any chain of conversions gives the direct one" (
+  amount: Int,
+  ratios: List<(Positive, Positive)>,
+  route: List<u8>,
+) {
+  var units: List<Unit> = [meter]
+  for (top, bottom) in ratios {
+    units.push(units[units.size - 1].derive("u", Fraction(top, bottom)))
+  }
+
+  var at = 0, current = Fraction(amount), factor = Fraction(1)
+  for hop in route {
+    next = Int(hop) % units.size
+    current = Quantity(current, units[at]).amount_in(units[next])
+    factor = factor.mul(units[at].factor_to(units[next]))
+    at = next
+  }
+
+  var expected = Fraction(1)
+  for (top, bottom) in ratios[..at] { expected = expected.mul(Fraction(bottom, top)) }
+  expect factor == expected and meter.factor_to(units[at]) == expected
+  expect current == Fraction(amount).mul(expected)
+}
