@@ -7,6 +7,7 @@ must only panic explicitly
 import ./core/dimension
 import ./core/fraction
 import ./core/quantity
+import ./core/reading
 import ./core/unit
 
 pub type BaseDimension = dimension.BaseDimension
@@ -18,6 +19,7 @@ pub type Dimension = dimension.Dimension
 pub type Unit = unit.Unit
 pub type Prefix = unit.Prefix
 pub type Quantity = quantity.Quantity
+pub type Reading = reading.Reading
 
 pub type Overflow = fraction.Overflow
 pub type DivisionByZero = fraction.DivisionByZero

@@ -162,6 +162,17 @@ internal fn Fraction.mul_add(self, factor: Fraction, offset: Fraction) -> Fracti
   reduce(above, below.mul(offset.denominator))
 }
 
+// Returns (self - offset) / factor, where only the answer has to fit.
+internal fn Fraction.undo_mul_add(self, factor: Fraction, offset: Fraction) -> Fraction
+    fails Overflow {
+  proved require factor.top() > 0
+  claim if succeeds { @is_multiply_add(result, factor, offset) }
+
+  above = @numerator.mul(offset.denominator).sub(offset.numerator.mul(@denominator))
+  below = @denominator.mul(offset.denominator)
+  reduce(above.mul(factor.denominator), below.mul(factor.numerator))
+}
+
 // Anything to the power 0 is 1.
 pub fn Fraction.pow(self, exponent: Int) -> Fraction fails DivisionByZero | Overflow {
   claim if succeeds and @top() > 0 { result.top() > 0 }
