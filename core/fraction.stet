@@ -237,3 +237,34 @@ pub spec fn fits(top: Int, bottom: Int) -> Bool {
 spec fn within_limit(top: Int, bottom: Int) -> Bool {
   big.bit_size(top.abs()) <= max_bits and big.bit_size(bottom) <= max_bits
 }
+
+// A value that some Fraction has is within the limit, however it's written.
+pub proof fn value_fits(known: Fraction, top: Int, bottom: Int) {
+  require bottom > 0, known.equals(top, bottom)
+  claim fits(top, bottom)
+
+  common = gcd(top.abs(), bottom)
+  euclid.divides_both(top.abs(), bottom)
+  euclid.reduces(top.abs(), bottom)
+  prove known.top().abs() * bottom == top.abs() * known.bottom()
+  prove known.top().abs() * (bottom / common) == top.abs() / common * known.bottom()
+  euclid.lowest_terms_are_unique(
+    known.top().abs(),
+    known.bottom(),
+    top.abs() / common,
+    bottom / common,
+  )
+}
+
+// Each value has only one Fraction.
+pub proof fn same_value(a: Fraction, b: Fraction, top: Int, bottom: Int) {
+  require bottom > 0, a.equals(top, bottom), b.equals(top, bottom)
+  claim a == b
+
+  prove a.top() * b.bottom() == b.top() * a.bottom()
+  prove a.top().abs() * b.bottom() == b.top().abs() * a.bottom()
+
+  euclid.lowest_terms_are_unique(a.top().abs(), a.bottom(), b.top().abs(), b.bottom())
+  a.numerator.equals_by_value(b.numerator)
+  a.denominator.equals_by_value(b.denominator)
+}
