@@ -1,5 +1,5 @@
 // Laws about several calls. This file is only here for its proofs, and users can't import it.
-import ./core/fraction { Fraction, same_value, value_fits }
+import ./core/fraction { Fraction, cancel, same_value, value_fits }
 import ./core/quantity { Quantity }
 import ./core/reading { Reading }
 import ./core/unit { Unit }
@@ -128,9 +128,4 @@ proof fn quotients_chain(
   multiply_both_sides(product.top() * hops_bottom, hops_top * product.bottom(), bottom)
   multiply_both_sides(hops_top * bottom, top * hops_bottom, product.bottom())
   cancel(product.top() * bottom, top * product.bottom(), hops_bottom)
-}
-
-proof fn cancel(a: Int, b: Int, factor: Int) {
-  require factor > 0, a * factor == b * factor
-  claim a == b
 }

@@ -5,6 +5,7 @@ pub module
 must only panic explicitly
 
 import ./core/dimension
+import ./core/format
 import ./core/fraction
 import ./core/quantity
 import ./core/reading
@@ -20,9 +21,13 @@ pub type Unit = unit.Unit
 pub type Prefix = unit.Prefix
 pub type Quantity = quantity.Quantity
 pub type Reading = reading.Reading
+pub type Format = format.Format
+pub type Style = format.Style
+pub type Parts = format.Parts
 
 pub type Overflow = fraction.Overflow
 pub type DivisionByZero = fraction.DivisionByZero
 pub type NotANumber = fraction.NotANumber
 pub type Incompatible = dimension.Incompatible
 pub type FactorNotPositive = unit.FactorNotPositive
+pub type FormatError = format.FormatError

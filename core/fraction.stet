@@ -60,6 +60,13 @@ pub fn Fraction.from_big(numerator: Integer, denominator: Integer) -> Fraction
   }
 }
 
+internal fn Fraction.from_nat(number: Nat) -> Fraction fails Overflow {
+  claim if succeeds { result.is_integer(number.value()) }
+
+  if number.bit_length() > max_bits { fail Overflow {} }
+  Fraction { numerator: number.to_integer(), denominator: Integer.from_int(1) }
+}
+
 // All arithmetic ends here, so only an answer in lowest terms is ever held to the limit.
 fn reduce(top: Integer, bottom: Integer) -> Fraction fails Overflow {
   proved require bottom.value() > 0
@@ -205,6 +212,8 @@ pub spec fn Fraction.equals(self, top: Int, bottom: Int) -> Bool {
   @top() * bottom == top * @bottom()
 }
 
+pub spec fn Fraction.is_integer(self, n: Int) -> Bool { @top() == n and @bottom() == 1 }
+
 pub spec fn Fraction.is_sum(self, a: Fraction, b: Fraction) -> Bool {
   @equals(a.top() * b.bottom() + b.top() * a.bottom(), a.bottom() * b.bottom())
 }
@@ -267,4 +276,9 @@ pub proof fn same_value(a: Fraction, b: Fraction, top: Int, bottom: Int) {
   euclid.lowest_terms_are_unique(a.top().abs(), a.bottom(), b.top().abs(), b.bottom())
   a.numerator.equals_by_value(b.numerator)
   a.denominator.equals_by_value(b.denominator)
+}
+
+pub proof fn cancel(a: Int, b: Int, factor: Int) {
+  require factor > 0, a * factor == b * factor
+  claim a == b
 }

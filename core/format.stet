@@ -1,0 +1,204 @@
+// Mixed-unit display. An amount is rounded once, to a whole number of steps, and only then shared
+// among the units. Rounding each part by itself is what leads to 5 ft 12 in.
+part format_lemmas
+
+import big { Nat }
+import ./carry { Carried, carry, worth, worth_grows }
+import ./dimension { Incompatible, check_same }
+import ./fraction { Fraction, Overflow }
+import ./quantity { Quantity }
+import ./reading { Reading }
+import ./unit { Unit }
+
+pub data Style {
+  // The amount is rounded to a multiple of this much of the last unit.
+  step: Fraction = Fraction(1),
+  rounding: Round = :half_up,
+}
+
+pub type FormatError =
+  | no_units
+  | step_not_positive
+  // This unit isn't smaller than the one before it.
+  | not_descending(Text)
+  // This unit isn't a whole number of steps, so what's left after it would need a second rounding.
+  | not_whole_steps(Text)
+  // A reading's units have to share a zero. Otherwise 0.005 °C could be shown as 5 mK.
+  | different_zeros
+
+FormatError is Shown {
+  fn text(self) -> Text {
+    match self {
+      :no_units => "a format needs at least one unit"
+      :step_not_positive => "a format's step has to be positive"
+      :not_descending(symbol) => "{symbol} has to be smaller than the unit before it"
+      :not_whole_steps(symbol) => "one {symbol} isn't a whole number of the format's steps"
+      :different_zeros => "a reading can't be shown in units that have different zeros"
+    }
+  }
+}
+
+// A rounded amount, with one entry for each of a format's units. The sign covers them all.
+pub data Parts { is_negative: Bool, amounts: List<Fraction> }
+
+// A checked list of units, with a style. `step_size` is one step in base units, and `sizes` has the
+// number of steps in each unit but the last.
+pub type Format {
+  pub readonly units: List<Unit>,
+  pub readonly style: Style,
+  step_size: Fraction,
+  sizes: List<Nat>,
+}
+  claim @units.size == @sizes.size + 1
+  claim @step_size.top() > 0 and @step_size.is_product(@style.step, @units[@sizes.size].factor)
+  claim every i, size in @sizes { is_size_of(@units[i], size, @step_size) }
+
+// Takes the units from the largest to the smallest.
+pub fn Format.new(units: [Unit], style: Style = Style {}) -> Format
+    fails FormatError | Incompatible | Overflow {
+  claim if succeeds { identical(result.units, units) and result.style == style }
+  claim if succeeds {
+    every unit in units { unit.dimension == units[units.size - 1].dimension }
+  }
+
+  last = units.last() else fail FormatError.no_units
+  if style.step.sign() <= 0 { fail FormatError.step_not_positive }
+  for unit in units { check_same(unit.dimension, last.dimension) }
+  for i in 1..units.size {
+    if units[i].factor.compare(units[i - 1].factor) >= 0 {
+      fail FormatError.not_descending(units[i].symbol)
+    }
+  }
+
+  step_size = style.step.mul(last.factor)
+  var sizes = List<Nat>()
+  for at in 0..units.size - 1 {
+    invariant sizes.size == at and every i, size in sizes { is_size_of(units[i], size, step_size) }
+
+    sizes.push(steps_in(units[at], step_size))
+  }
+
+  Format { units: copy units, style, step_size, sizes }
+}
+
+fn steps_in(unit: Unit, step_size: Fraction) -> Nat {
+  proved require step_size.top() > 0
+  claim if succeeds { is_size_of(unit, result, step_size) }
+
+  steps = unit.factor.div(step_size) catch fraction.DivisionByZero(_) {
+    panic("a step is positive")
+  }
+
+  if not steps.is_whole() { fail FormatError.not_whole_steps(unit.symbol) }
+  steps.numerator.magnitude
+}
+
+// Rounds a quantity and splits it, for a caller who wants to choose the wording.
+pub fn Format.parts(self, quantity: Quantity) -> Parts fails Incompatible | Overflow {
+  claim (fails Incompatible) == (quantity.dimension != @last_unit().dimension)
+  claim if succeeds {
+    @splits(quantity.base_amount, result) and result.is_carried(@units)
+  }
+
+  check_same(quantity.dimension, @last_unit().dimension)
+  @split(quantity.base_amount)
+}
+
+// The same for a reading, which is measured from the units' zero.
+pub fn Format.reading_parts(self, reading: Reading) -> Parts
+    fails FormatError | Incompatible | Overflow {
+  claim (fails Incompatible) == (reading.dimension != @last_unit().dimension)
+  claim if succeeds { result.is_carried(@units) }
+  claim if succeeds {
+    any above_zero: Fraction {
+      above_zero.is_difference(reading.base_amount, @last_unit().zero)
+        and @splits(above_zero, result)
+    }
+  }
+
+  last = @last_unit()
+  check_same(reading.dimension, last.dimension)
+  if @units.any(unit => unit.zero != last.zero) { fail FormatError.different_zeros }
+  @split(reading.base_amount.sub(last.zero))
+}
+
+fn Format.last_unit(self) -> read Unit { @units[@sizes.size] }
+
+fn Format.split(self, base_amount: Fraction) -> Parts fails Overflow {
+  claim if succeeds { @splits(base_amount, result) and result.is_carried(@units) }
+
+  dividend = base_amount.numerator.mul(@step_size.denominator)
+  divisor = base_amount.denominator.mul(@step_size.numerator)
+  steps = dividend.div_rounded(divisor, @style.rounding) else panic("a step is positive")
+  carried = carry(steps.magnitude, @sizes)
+
+  var amounts = List<Fraction>()
+  for at, count in carried.counts {
+    invariant amounts.size == at
+      and every i in 0..at { amounts[i].is_integer(carried.counts[i].value()) }
+
+    amounts.push(Fraction.from_nat(count))
+  }
+
+  amounts.push(Fraction.from_nat(carried.rest).mul(@style.step))
+  parts = Parts { is_negative: steps.sign() < 0, amounts }
+
+  prove @are_counts(parts, carried)
+  prove @is_rounding(base_amount, parts.is_negative, carried)
+  prove every i in 1..@units.size { is_less(parts.amounts[i], @units[i], @units[i - 1]) } by {
+    part_is_less(self, parts, carried, i)
+  }
+
+  parts
+}
+
+// Whether the parts add up to the amount after a single rounding, and leave nothing to carry.
+pub spec fn Format.splits(self, base_amount: Fraction, parts: Parts) -> Bool {
+  any carried: Carried {
+    @are_counts(parts, carried)
+      and @is_rounding(base_amount, parts.is_negative, carried)
+      and carried.is_carried(@sizes)
+  }
+}
+
+spec fn Format.are_counts(self, parts: Parts, carried: Carried) -> Bool {
+  last = @sizes.size
+  parts.amounts.size == last + 1
+    and carried.counts.size == last
+    and (every i in 0..last { parts.amounts[i].is_integer(carried.counts[i].value()) })
+    and parts.amounts[last].equals(carried.rest.value() * @style.step.top(), @style.step.bottom())
+}
+
+spec fn Format.is_rounding(
+  self,
+  base_amount: Fraction,
+  is_negative: Bool,
+  carried: Carried,
+) -> Bool {
+  steps = worth(carried.counts, @sizes, @sizes.size) + carried.rest.value()
+  (steps > 0 or not is_negative)
+    and big.is_rounded_quotient(
+      if is_negative { -steps } else { steps },
+      base_amount.top() * @step_size.bottom(),
+      base_amount.bottom() * @step_size.top(),
+      @style.rounding,
+    )
+}
+
+// Whether no part amounts to one of the unit before it. Unlike `splits`, this knows nothing of
+// steps.
+pub spec fn Parts.is_carried(self, units: [Unit]) -> Bool {
+  @amounts.size == units.size
+    and every i in 1..units.size { is_less(@amounts[i], units[i], units[i - 1]) }
+}
+
+// Whether `amount` of `unit` is less than one of `larger`.
+spec fn is_less(amount: Fraction, unit: Unit, larger: Unit) -> Bool {
+  amount.top() * unit.factor.top() * larger.factor.bottom()
+    < larger.factor.top() * amount.bottom() * unit.factor.bottom()
+}
+
+// Whether a unit is exactly `size` steps.
+spec fn is_size_of(unit: Unit, size: Nat, step_size: Fraction) -> Bool {
+  size.value() > 0 and unit.factor.equals(size.value() * step_size.top(), step_size.bottom())
+}
