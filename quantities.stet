@@ -23,6 +23,7 @@ pub type Quantity = quantity.Quantity
 pub type Reading = reading.Reading
 pub type Format = format.Format
 pub type Style = format.Style
+pub type Notation = format.Notation
 pub type Parts = format.Parts
 
 pub type Overflow = fraction.Overflow

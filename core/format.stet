@@ -1,6 +1,6 @@
 // Mixed-unit display. An amount is rounded once, to a whole number of steps, and only then shared
 // among the units. Rounding each part by itself is what leads to 5 ft 12 in.
-part format_lemmas
+part format_text, format_lemmas
 
 import big { Nat }
 import ./carry { Carried, carry, worth, worth_grows }
@@ -14,7 +14,17 @@ pub data Style {
   // The amount is rounded to a multiple of this much of the last unit.
   step: Fraction = Fraction(1),
   rounding: Round = :half_up,
+  notation: Notation = :decimal,
+  // Whether to write "6 ft 0 in" in place of "6 ft".
+  show_zeros: Bool = false,
+  // What goes between a number and its symbol, and between one part and the next.
+  gap: Text = " ",
+  separator: Text = " ",
 }
+
+// Whether the last part is written as "2.50" or "2 1/2". A decimal has as many places as the step
+// does. A step such as 1/3 has no exact decimal, so it always gives fractions.
+pub type Notation = decimal | fraction
 
 pub type FormatError =
   | no_units

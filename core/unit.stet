@@ -117,6 +117,11 @@ internal fn Unit.count_in(self, base_amount: Fraction) -> Fraction fails Overflo
   base_amount.div(@factor) catch DivisionByZero(_) { panic("a factor is positive") }
 }
 
+// Writes a number with this unit's symbol. A plain number needs none.
+internal fn Unit.label(self, number: Str, gap: Str) -> Text {
+  if @symbol == "1" or @symbol.is_empty() { number } else { "{number}{gap}{@symbol}" }
+}
+
 const operators = "/·^²³"
 
 // Adds parentheses if a symbol has any of these characters. A thousand m^2 is k(m^2), not km^2.

@@ -1,0 +1,97 @@
+import quantities { Format, Fraction, Notation, Quantity, Reading, Style, Unit }
+import ./units { celsius, fahrenheit, foot, hour, inch, meter, minute, second }
+
+fn show(format: Format, amount: Str, unit: Unit) -> Text {
+  format.text(Quantity(Fraction.parse(amount), unit))
+}
+
+test "five feet twelve inches is six feet" {
+  height = Format([foot, inch])
+  expect show(height, "71.49", inch) == "5 ft 11 in" and show(height, "71.5", inch) == "6 ft"
+  expect show(height, "1.82", meter) == "6 ft"
+  tenths = Format([foot, inch], Style { step: Fraction(1, 10), show_zeros: true })
+  expect show(tenths, "71.94", inch) == "5 ft 11.9 in"
+    and show(tenths, "71.95", inch) == "6 ft 0.0 in"
+}
+
+test "one sign covers the whole amount, and zero has none" {
+  height = Format([foot, inch])
+  expect show(height, "-63", inch) == "-5 ft 3 in" and show(height, "-3", inch) == "-3 in"
+  expect show(height, "-0.2", inch) == "0 in" and show(height, "0", inch) == "0 in"
+}
+
+test "parts that are zero are left out unless they're asked for" {
+  expect show(Format([hour, minute, second]), "3605", second) == "1 h 5 s"
+  clock = Format([hour, minute, second], Style { show_zeros: true, gap: "", separator: ", " })
+  expect show(clock, "5", second) == "0h, 0min, 5s"
+}
+
+test "fractions are shown in lowest terms" {
+  style = Style { step: Fraction(1, 16), notation: :fraction, gap: "" }
+  tape = Format([foot.named("'"), inch.named("\"")], style)
+  expect show(tape, "63.51", inch) == "5' 3 1/2\"" and show(tape, "0.19", inch) == "3/16\""
+  expect show(tape, "3", inch) == "3\"" and show(tape, "11.97", inch) == "1'"
+}
+
+test "the step decides the number of places" {
+  for (step, text) in [
+    ("5", "10 m"),
+    ("1", "12 m"),
+    ("0.5", "12.0 m"),
+    ("0.04", "12.04 m"),
+    ("1/16", "12.0625 m"),
+    ("0.001", "12.050 m"),
+  ] {
+    expect show(Format([meter], Style { step: Fraction.parse(step) }), "12.05", meter) == text
+  }
+
+  expect show(Format([meter], Style { step: Fraction(1, 3) }), "12.3", meter) == "12 1/3 m"
+}
+
+test "a plain number has no symbol" {
+  expect show(Format([Unit.one()]), "7", Unit.one()) == "7"
+  expect show(Format([Unit.one().derive("dozen", Fraction(12)), Unit.one()]), "27", Unit.one())
+    == "2 dozen 3"
+}
+
+test "a reading and a rise are shown differently" {
+  format = Format([fahrenheit], Style { step: Fraction(1, 10) })
+  expect format.reading_text(Reading(Fraction(20), celsius)) == "68.0 °F"
+  expect format.text(Quantity(Fraction(20), celsius)) == "36.0 °F"
+  expect format.reading_text(Reading(Fraction(-18), celsius)) == "-0.4 °F"
+}
+
+type Positive = u8 where it > 0
+
+test "the text says exactly what the parts do" (
+  top: Int,
+  bottom: Positive,
+  per_inch: Positive,
+  notation: Notation,
+  show_zeros: Bool,
+) {
+  format = Format([foot, inch], Style {
+    step: Fraction(1, per_inch),
+    notation,
+    show_zeros,
+    gap: "_",
+    separator: ";",
+  })
+
+  length = Quantity(Fraction(top, bottom), inch)
+  (text, parts) = (format.text(length), format.parts(length))
+
+  var amounts: List<Fraction> = [Fraction(0), Fraction(0)]
+  for piece in text.trim_prefix("-").split(';') {
+    (number, symbol) = piece.cut('_')
+    amounts[if symbol == "ft" { 0 } else { 1 }] = Fraction.parse(number)
+  }
+
+  expect amounts == parts.amounts and text.starts_with("-") == parts.is_negative
+}
+
+test "the longest decimal is written in full" {
+  tiny = Fraction(2).pow(-4095)
+  text = Format([Unit.one()], Style { step: tiny }).text(Quantity(tiny, Unit.one()))
+  expect text.size == 4097 and Fraction.parse(text) == tiny
+}
