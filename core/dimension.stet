@@ -75,6 +75,12 @@ fn Dimension.times_power(self, other: Dimension, power: Int) -> Dimension fails 
 
   var exponents = copy @exponents
   for base, exponent in other.exponents {
+    // The bases that have been visited have their new exponents, and the rest have their old ones.
+    invariant every key: BaseDimension {
+      added = if _rest.has(key) { 0 } else { other.exponent(key) * power }
+      (exponents.get(key) else 0) == @exponent(key) + added
+    }
+
     total = Int.of(i128(exponent) * power + (exponents.get(base) else 0)) else fail Overflow {}
     if total == 0 { _ = exponents.swap_remove(base) } else { exponents[base] = total }
   }
