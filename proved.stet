@@ -14,7 +14,6 @@ pub fn difference_restores(later: Reading, earlier: Reading) -> Bool {
   spec step = difference.base_amount
   spec top = start.top() * step.bottom() + step.top() * start.bottom()
   spec bottom = start.bottom() * step.bottom()
-  prove later.base_amount.equals(top, bottom)
   proof value_fits(later.base_amount, top, bottom)
 
   restored = earlier.add(difference) catch _ { return false }
@@ -28,6 +27,7 @@ pub fn quantity_chain(start: Quantity, route: [Unit], last: Unit) -> Bool {
 
   var current = copy start
   for unit in route {
+    // No hop changes the amount in base units.
     invariant current.base_amount == start.base_amount
 
     amount = current.amount_in(unit)
@@ -54,6 +54,7 @@ pub fn reading_chain(start: Reading, route: [Unit], last: Unit) -> Bool {
 
   var current = copy start
   for unit in route {
+    // No hop changes the amount in base units.
     invariant current.base_amount == start.base_amount
 
     amount = current.amount_in(unit)
@@ -74,6 +75,7 @@ pub fn factor_chain(first: Unit, route: [Unit]) -> Bool {
 
   var current = copy first, product = first.factor_to(first)
   for unit in route {
+    // The hops so far multiply to the direct factor from the first unit to this one.
     invariant product.is_quotient(first.factor, current.factor)
 
     hop = current.factor_to(unit)
@@ -126,6 +128,5 @@ proof fn quotients_chain(
 
   cancel(hops_top * bottom, top * hops_bottom, shared)
   multiply_both_sides(product.top() * hops_bottom, hops_top * product.bottom(), bottom)
-  multiply_both_sides(hops_top * bottom, top * hops_bottom, product.bottom())
   cancel(product.top() * bottom, top * product.bottom(), hops_bottom)
 }

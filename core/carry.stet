@@ -19,7 +19,6 @@ pub fn carry(total: Nat, sizes: [Nat]) -> Carried {
     }
 
     division = rest.div_rem(size) else panic("a size is positive")
-    proof push_keeps_worth(counts, division.quotient, sizes, at)
     counts.push(division.quotient)
     rest = division.remainder
   }
@@ -39,14 +38,6 @@ pub spec fn worth(counts: [Nat], sizes: [Nat], n: Int) -> Int {
 pub spec fn Carried.is_carried(self, sizes: [Nat]) -> Bool {
   total = worth(@counts, sizes, sizes.size) + @rest.value()
   every i in 0..sizes.size { total - worth(@counts, sizes, i + 1) < sizes[i].value() }
-}
-
-proof fn push_keeps_worth(counts: [Nat], next: Nat, sizes: [Nat], n: Int) {
-  require 0 <= n <= counts.size
-  decreases n
-  claim every i in 0..=n { worth(counts + [next], sizes, i) == worth(counts, sizes, i) }
-
-  if n > 0 { push_keeps_worth(counts, next, sizes, n - 1) }
 }
 
 pub proof fn worth_grows(counts: [Nat], sizes: [Nat], few: Int, many: Int) {

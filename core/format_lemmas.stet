@@ -23,7 +23,6 @@ proof fn part_is_less(format: Format, parts: Parts, carried: Carried, i: Int) {
     last_part_steps(amount, step, unit.factor, step_size, steps)
   }
 
-  prove steps < format.sizes[i - 1].value()
   fewer_steps(
     amount.top() * unit.factor.top(),
     amount.bottom() * unit.factor.bottom(),
@@ -46,19 +45,9 @@ proof fn last_part_steps(
     == steps * step_size.top() * amount.bottom() * factor.bottom()
 
   multiply_both_sides(
-    amount.top() * step.bottom(),
-    steps * step.top() * amount.bottom(),
-    factor.top() * step_size.bottom(),
-  )
-  multiply_both_sides(
     step_size.top() * (step.bottom() * factor.bottom()),
     step.top() * factor.top() * step_size.bottom(),
     steps * amount.bottom(),
-  )
-  fraction.cancel(
-    amount.top() * factor.top() * step_size.bottom(),
-    steps * step_size.top() * amount.bottom() * factor.bottom(),
-    step.bottom(),
   )
 }
 

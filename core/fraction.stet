@@ -255,8 +255,6 @@ pub proof fn value_fits(known: Fraction, top: Int, bottom: Int) {
   common = gcd(top.abs(), bottom)
   euclid.divides_both(top.abs(), bottom)
   euclid.reduces(top.abs(), bottom)
-  prove known.top().abs() * bottom == top.abs() * known.bottom()
-  prove known.top().abs() * (bottom / common) == top.abs() / common * known.bottom()
   euclid.lowest_terms_are_unique(
     known.top().abs(),
     known.bottom(),
@@ -271,7 +269,6 @@ pub proof fn same_value(a: Fraction, b: Fraction, top: Int, bottom: Int) {
   claim a == b
 
   prove a.top() * b.bottom() == b.top() * a.bottom()
-  prove a.top().abs() * b.bottom() == b.top().abs() * a.bottom()
 
   euclid.lowest_terms_are_unique(a.top().abs(), a.bottom(), b.top().abs(), b.bottom())
   a.numerator.equals_by_value(b.numerator)

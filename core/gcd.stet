@@ -33,6 +33,7 @@ fn of_words(a: u64, b: u64) -> u64 {
 
   var dividend = a, divisor = b
   while divisor != 0 {
+    // Euclid's step keeps the gcd.
     invariant gcd(dividend, divisor) == gcd(a, b)
     decreases divisor
 
@@ -63,10 +64,7 @@ pub proof fn scales(a: Int, b: Int, factor: Int) {
   decreases b
   claim gcd(a * factor, b * factor) == gcd(a, b) * factor
 
-  if b > 0 {
-    scales(b, a % b, factor)
-    division_is_unique(a * factor, b * factor, a / b, a % b * factor)
-  }
+  if b > 0 { scales(b, a % b, factor) }
 }
 
 // Dividing by the gcd leaves no common factor.
