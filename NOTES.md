@@ -14,3 +14,20 @@
 4. Converting through any chain of units gives exactly what converting directly does.
 5. An answer is exact, or I'm told that it overflowed. Nothing is rounded unless I ask to show it.
 6. A display is rounded once, as a whole, and carries. I never see 5 ft 12 in.
+
+## Other rules
+- A base dimension is identified by its name and its base unit's symbol together. So "length" in m
+  and "length" in ft are incompatible, and declaring the same pair twice gives the same dimension.
+- Symbols are only labels. Nothing is looked up by one, and two units may share one.
+- A factor has to be positive, so a scale that runs backward can't be declared.
+- A prefix keeps its unit's zero. A product, quotient or power of units has the base units' zero.
+- A reading has no lowest value, so one below absolute zero is accepted.
+- A float is taken as the decimal that it prints as, so 0.1 is 1/10.
+- In "a/b" or "a b/c", a number of more than 4,096 digits overflows even if it would cancel.
+- A dimension's exponents are Ints, and overflow beyond that. Anything to the power 0 is 1.
+- In a display, one minus sign covers every part, and an amount that rounds to nothing is shown as 0
+  of the last unit.
+- A decimal has as many places as the step. A step with no exact decimal, such as 1/3, is always
+  shown as a fraction.
+- A reading can only be shown in units that share a zero.
+- Printed without a format, a quantity or a reading is exact and in base units.
