@@ -1,5 +1,5 @@
 // Laws about several calls. This file is only here for its proofs, and users can't import it.
-import ./core/fraction { Fraction, cancel, same_value, value_fits }
+import ./core/fraction { Fraction, cancel, order, same_value, value_fits }
 import ./core/quantity { Quantity }
 import ./core/reading { Reading }
 import ./core/unit { Unit }
@@ -88,6 +88,64 @@ pub fn factor_chain(first: Unit, route: [Unit]) -> Bool {
   direct = first.factor_to(current)
   proof same_quotient(product, direct, first.factor, current.factor)
   product == direct
+}
+
+// Quantities compare as their amounts do, in whichever unit those are written.
+pub fn quantity_order(x: Fraction, y: Fraction, unit: Unit) -> Bool {
+  claim if succeeds { result }
+
+  (a, b) = (Quantity(x, unit), Quantity(y, unit))
+  spec (top, bottom) = (unit.factor.top(), unit.factor.bottom())
+  proof keeps_order(a.base_amount, b.base_amount, x, y, top, 0, bottom)
+  a.compare(b) == x.compare(y)
+}
+
+// The same goes for readings, whatever the unit's zero is.
+pub fn reading_order(x: Fraction, y: Fraction, unit: Unit) -> Bool {
+  claim if succeeds { result }
+
+  (a, b) = (Reading(x, unit), Reading(y, unit))
+  spec scale = unit.factor.top() * unit.zero.bottom()
+  spec shift = unit.zero.top() * unit.factor.bottom()
+  spec divisor = unit.factor.bottom() * unit.zero.bottom()
+  proof keeps_order(a.base_amount, b.base_amount, x, y, scale, shift, divisor)
+  a.compare(b) == x.compare(y)
+}
+
+// If a is (x * scale + shift) / divisor, and b comes from y in the same way, they're in x and y's
+// order.
+proof fn keeps_order(
+  a: Fraction,
+  b: Fraction,
+  x: Fraction,
+  y: Fraction,
+  scale: Int,
+  shift: Int,
+  divisor: Int,
+) {
+  require scale > 0, divisor > 0
+  require a.equals(x.top() * scale + shift * x.bottom(), x.bottom() * divisor)
+  require b.equals(y.top() * scale + shift * y.bottom(), y.bottom() * divisor)
+  claim order(a, b) == order(x, y)
+
+  after = a.top() * b.bottom() - b.top() * a.bottom()
+  before = x.top() * y.bottom() - y.top() * x.bottom()
+  multiply_both_sides(
+    a.top() * (x.bottom() * divisor),
+    (x.top() * scale + shift * x.bottom()) * a.bottom(),
+    b.bottom() * y.bottom(),
+  )
+  multiply_both_sides(
+    b.top() * (y.bottom() * divisor),
+    (y.top() * scale + shift * y.bottom()) * b.bottom(),
+    a.bottom() * x.bottom(),
+  )
+  same_sign(after, x.bottom() * y.bottom() * divisor, before, a.bottom() * b.bottom() * scale)
+}
+
+proof fn same_sign(a: Int, a_factor: Int, b: Int, b_factor: Int) {
+  require a_factor > 0, b_factor > 0, a * a_factor == b * b_factor
+  claim a.sign() == b.sign()
 }
 
 proof fn same_quotient(x: Fraction, y: Fraction, a: Fraction, b: Fraction) {

@@ -41,6 +41,8 @@ pub fn Dimension.scalar() -> Dimension {
 
 // `symbol` is that of the dimension's base unit.
 pub fn Dimension.base(name: Str, symbol: Str) -> Dimension {
+  claim result.is_base(name, symbol)
+
   var exponents = Map<BaseDimension, Int>()
   exponents[BaseDimension { name, symbol }] = 1
   Dimension { exponents }
@@ -105,6 +107,13 @@ fn Dimension.spell(self, word_for: fn(BaseDimension) -> Text) -> Text {
     [] => top
     [only] => "{top}/{only}"
     else => "{top}/({below.join("·")})"
+  }
+}
+
+// Whether this is one base dimension, to the power 1.
+pub spec fn Dimension.is_base(self, name: Str, symbol: Str) -> Bool {
+  every base: BaseDimension {
+    @exponent(base) == if base.name == name and base.symbol == symbol { 1 } else { 0 }
   }
 }
 

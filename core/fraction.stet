@@ -40,6 +40,7 @@ Fraction is Shown {
 pub fn Fraction.new(numerator: Int, denominator: Int = 1) -> Fraction {
   require denominator != 0
   claim result.equals(numerator, denominator)
+  claim if denominator == 1 { result.is_integer(numerator) }
 
   Fraction.from_big(Integer.from_int(numerator), Integer.from_int(denominator)) catch _ {
     panic("an Int is within the limit")
@@ -102,7 +103,7 @@ pub fn Fraction.sign(self) -> Int {
 
 // Returns -1, 0 or 1, as this is less than, equal to or greater than `other`.
 pub fn Fraction.compare(self, other: Fraction) -> Int {
-  claim result == (@top() * other.bottom() - other.top() * @bottom()).sign()
+  claim result == order(self, other)
 
   @numerator.mul(other.denominator).compare(other.numerator.mul(@denominator))
 }
@@ -234,6 +235,11 @@ pub spec fn Fraction.is_quotient(self, a: Fraction, b: Fraction) -> Bool {
 pub spec fn Fraction.is_multiply_add(self, a: Fraction, b: Fraction, c: Fraction) -> Bool {
   below = a.bottom() * b.bottom()
   @equals(a.top() * b.top() * c.bottom() + c.top() * below, below * c.bottom())
+}
+
+// The sign of a - b.
+pub spec fn order(a: Fraction, b: Fraction) -> Int {
+  (a.top() * b.bottom() - b.top() * a.bottom()).sign()
 }
 
 // Whether top/bottom is within the limit once it's in lowest terms.

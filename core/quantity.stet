@@ -1,7 +1,7 @@
 // Quantities, such as a length, a cup of flour or a rise in temperature. A unit's zero plays no
 // part in them.
 import ./dimension { Dimension, Incompatible, check_same }
-import ./fraction { DivisionByZero, Fraction, Overflow }
+import ./fraction { DivisionByZero, Fraction, Overflow, order }
 import ./unit { Unit }
 
 // The amount is kept in base units, so 1 ft == 12 in.
@@ -56,14 +56,25 @@ pub fn Quantity.sub(self, other: Quantity) -> Quantity fails Incompatible | Over
 // Returns -1, 0 or 1, as this is less than, equal to or greater than `other`.
 pub fn Quantity.compare(self, other: Quantity) -> Int fails Incompatible {
   claim fails == (@dimension != other.dimension)
+  claim if succeeds { result == order(@base_amount, other.base_amount) }
 
   check_same(@dimension, other.dimension)
   @base_amount.compare(other.base_amount)
 }
 
-pub fn Quantity.neg(self) -> Quantity { Quantity { ..self, base_amount: @base_amount.neg() } }
+pub fn Quantity.neg(self) -> Quantity {
+  claim identical(result.dimension, @dimension)
+  claim result.base_amount.equals(-@base_amount.top(), @base_amount.bottom())
 
-pub fn Quantity.abs(self) -> Quantity { Quantity { ..self, base_amount: @base_amount.abs() } }
+  Quantity { ..self, base_amount: @base_amount.neg() }
+}
+
+pub fn Quantity.abs(self) -> Quantity {
+  claim identical(result.dimension, @dimension)
+  claim result.base_amount.equals(@base_amount.top().abs(), @base_amount.bottom())
+
+  Quantity { ..self, base_amount: @base_amount.abs() }
+}
 
 // Multiplies by a plain number.
 pub fn Quantity.scale(self, factor: Fraction) -> Quantity fails Overflow {

@@ -1,7 +1,7 @@
 // Absolute readings, such as what a thermometer shows. A reading is a point on a scale and not an
 // amount of something, so there's no way to add two, or to multiply one.
 import ./dimension { Dimension, Incompatible, check_same }
-import ./fraction { Fraction, Overflow }
+import ./fraction { Fraction, Overflow, order }
 import ./quantity { Quantity }
 import ./unit { Unit }
 
@@ -62,6 +62,7 @@ pub fn Reading.add(self, difference: Quantity) -> Reading fails Incompatible | O
 // Returns -1, 0 or 1, as this is below, equal to or above `other`.
 pub fn Reading.compare(self, other: Reading) -> Int fails Incompatible {
   claim fails == (@dimension != other.dimension)
+  claim if succeeds { result == order(@base_amount, other.base_amount) }
 
   check_same(@dimension, other.dimension)
   @base_amount.compare(other.base_amount)

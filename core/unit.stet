@@ -1,7 +1,7 @@
 // Units and prefixes. Each unit knows its exact size in base units, so a conversion doesn't depend
 // on the route by which either unit was declared.
-import ./dimension { Dimension, Incompatible, check_same }
-import ./fraction { DivisionByZero, Fraction, Overflow }
+import ./dimension { BaseDimension, Dimension, Incompatible, check_same }
+import ./fraction { DivisionByZero, Fraction, Overflow, same_value }
 
 // A reading of x in this unit is x * factor + zero in base units, and a difference is x * factor.
 pub type Unit {
@@ -31,12 +31,18 @@ pub data Prefix { symbol: Text, factor: Fraction }
 
 // Declares a base dimension, and returns its base unit.
 pub fn Unit.base(dimension_name: Str, symbol: Str) -> Unit {
+  claim result.symbol == symbol and result.dimension.is_base(dimension_name, symbol)
+  claim result.factor.is_integer(1) and result.zero.is_integer(0)
+
   dimension = Dimension.base(dimension_name, symbol)
   Unit { symbol, dimension, factor: Fraction(1), zero: Fraction(0) }
 }
 
 // The unit of plain numbers, from which to derive a percent or a dozen.
 pub fn Unit.one() -> Unit {
+  claim every base: BaseDimension { result.dimension.exponent(base) == 0 }
+  claim result.factor.is_integer(1) and result.zero.is_integer(0)
+
   Unit { symbol: "1", dimension: Dimension.scalar(), factor: Fraction(1), zero: Fraction(0) }
 }
 
@@ -60,17 +66,33 @@ pub fn Unit.derive(self, symbol: Str, factor: Fraction, zero: Fraction = Fractio
 
 // The zero is kept, so a reading of 20,000 m°C is 20 °C.
 pub fn Unit.prefixed(self, prefix: Prefix) -> Unit fails FactorNotPositive | Overflow {
-  @derive("{prefix.symbol}{grouped(@symbol, operators)}", prefix.factor)
+  claim (fails FactorNotPositive) == (prefix.factor.top() <= 0)
+  claim if succeeds { identical(result.dimension, @dimension) }
+  claim if succeeds {
+    result.factor.is_product(prefix.factor, @factor) and result.zero == @zero
+  }
+
+  unit = @derive("{prefix.symbol}{grouped(@symbol, operators)}", prefix.factor)
+  spec below = @factor.bottom()
+  proof same_value(unit.zero, @zero, @zero.top() * below, @zero.bottom() * below)
+  unit
 }
 
 // Returns the same unit under another symbol.
-pub fn Unit.named(self, symbol: Str) -> Unit { Unit { ..self, symbol } }
+pub fn Unit.named(self, symbol: Str) -> Unit {
+  claim result.symbol == symbol and identical(result.dimension, @dimension)
+  claim result.factor == @factor and result.zero == @zero
+
+  Unit { ..self, symbol }
+}
 
 // A product, quotient or power uses only its units' sizes, so J/°C is the same size as J/K. Its
 // zero is that of the base units.
 pub fn Unit.mul(self, other: Unit) -> Unit fails Overflow {
   claim if succeeds { result.dimension.is_product(@dimension, other.dimension, 1) }
-  claim if succeeds { result.factor.is_product(@factor, other.factor) }
+  claim if succeeds {
+    result.factor.is_product(@factor, other.factor) and result.zero.is_integer(0)
+  }
 
   Unit {
     symbol: "{grouped(@symbol, "/")}·{grouped(other.symbol, "/")}",
@@ -82,7 +104,9 @@ pub fn Unit.mul(self, other: Unit) -> Unit fails Overflow {
 
 pub fn Unit.div(self, other: Unit) -> Unit fails Overflow {
   claim if succeeds { result.dimension.is_product(@dimension, other.dimension, -1) }
-  claim if succeeds { result.factor.is_quotient(@factor, other.factor) }
+  claim if succeeds {
+    result.factor.is_quotient(@factor, other.factor) and result.zero.is_integer(0)
+  }
 
   Unit {
     symbol: "{grouped(@symbol, "/")}/{grouped(other.symbol, "/·")}",
@@ -93,6 +117,8 @@ pub fn Unit.div(self, other: Unit) -> Unit fails Overflow {
 }
 
 pub fn Unit.pow(self, exponent: Int) -> Unit fails Overflow {
+  claim if succeeds { result.zero.is_integer(0) }
+
   Unit {
     symbol: "{grouped(@symbol, operators)}^{exponent}",
     dimension: @dimension.pow(exponent),

@@ -1,5 +1,5 @@
 import quantities { Fraction, Incompatible, Overflow, Quantity, Reading, Unit }
-import ./units { celsius, fahrenheit, kelvin, meter, milli }
+import ./units { celsius, fahrenheit, hour, kelvin, meter, milli }
 
 fn reads(amount: Int, unit: Unit) -> Reading { Reading(Fraction(amount), unit) }
 
@@ -15,6 +15,11 @@ test "the well-known temperatures" {
   expect reads(0, kelvin).amount_in(fahrenheit) == Fraction.parse("-459.67")
   expect reads(21_500, celsius.prefixed(milli)).amount_in(celsius) == Fraction.parse("21.5")
   expect "{reads(0, celsius)}" == "a reading of 5463/20 K"
+}
+
+test "a reading of a rate isn't moved by its scale's zero" {
+  expect reads(5, celsius.div(hour)).amount_in(kelvin.div(hour)) == Fraction(5)
+  expect reads(9, fahrenheit.div(hour)) == reads(5, celsius.div(hour))
 }
 
 test "readings compare by where they are, and not by their numbers" {

@@ -55,6 +55,12 @@ test "a prefix or a new name keeps the zero, and a product drops it" {
   expect celsius.pow(2).named("K^2") == kelvin.pow(2)
 }
 
+test "a compound unit has the base units' zero, whichever side the offset is on" {
+  (left, right) = (each(celsius, fahrenheit, hour), each(celsius, fahrenheit, hour))
+  expect left.mul(right).zero == Fraction(0) and left.div(right).zero == Fraction(0)
+  expect left.pow(each(-2..=2)).zero == Fraction(0)
+}
+
 test "a compound symbol can be read only one way" {
   speed = meter.div(second)
   expect "{speed}" == "m/s" and "{speed.div(second)}" == "(m/s)/s"
