@@ -53,12 +53,14 @@ pub fn Dimension.exponent(self, base: BaseDimension) -> Int { @exponents.get(bas
 pub fn Dimension.is_scalar(self) -> Bool { @exponents.is_empty() }
 
 pub fn Dimension.mul(self, other: Dimension) -> Dimension fails Overflow {
+  claim succeeds == @product_fits(other, 1)
   claim if succeeds { result.is_product(self, other, 1) }
 
   @times_power(other, 1)
 }
 
 pub fn Dimension.div(self, other: Dimension) -> Dimension fails Overflow {
+  claim succeeds == @product_fits(other, -1)
   claim if succeeds { result.is_product(self, other, -1) }
 
   @times_power(other, -1)
@@ -73,6 +75,7 @@ pub fn Dimension.pow(self, power: Int) -> Dimension fails Overflow {
 }
 
 fn Dimension.times_power(self, other: Dimension, power: Int) -> Dimension fails Overflow {
+  claim succeeds == @product_fits(other, power)
   claim if succeeds { result.is_product(self, other, power) }
 
   var exponents = copy @exponents
@@ -123,3 +126,10 @@ pub spec fn Dimension.is_product(self, left: Dimension, right: Dimension, power:
     @exponent(base) == left.exponent(base) + right.exponent(base) * power
   }
 }
+
+// Whether each exponent of this times `other` to the given power fits in an Int.
+pub spec fn Dimension.product_fits(self, other: Dimension, power: Int) -> Bool {
+  every base: BaseDimension { is_int(@exponent(base) + other.exponent(base) * power) }
+}
+
+spec fn is_int(n: Int) -> Bool { Int.min_value() <= n <= Int.max_value() }

@@ -121,9 +121,7 @@ pub fn Fraction.abs(self) -> Fraction {
 }
 
 pub fn Fraction.add(self, other: Fraction) -> Fraction fails Overflow {
-  spec top = @top() * other.bottom() + other.top() * @bottom()
-
-  claim succeeds == fits(top, @bottom() * other.bottom())
+  claim succeeds == sum_fits(self, other)
   claim if succeeds { result.is_sum(self, other) }
 
   sum = @numerator.mul(other.denominator).add(other.numerator.mul(@denominator))
@@ -131,16 +129,14 @@ pub fn Fraction.add(self, other: Fraction) -> Fraction fails Overflow {
 }
 
 pub fn Fraction.sub(self, other: Fraction) -> Fraction fails Overflow {
-  spec top = @top() * other.bottom() - other.top() * @bottom()
-
-  claim succeeds == fits(top, @bottom() * other.bottom())
+  claim succeeds == difference_fits(self, other)
   claim if succeeds { result.is_difference(self, other) }
 
   @add(other.neg())
 }
 
 pub fn Fraction.mul(self, other: Fraction) -> Fraction fails Overflow {
-  claim succeeds == fits(@top() * other.top(), @bottom() * other.bottom())
+  claim succeeds == product_fits(self, other)
   claim if succeeds {
     result.equals(@top() * other.top(), @bottom() * other.bottom())
   }
@@ -150,10 +146,7 @@ pub fn Fraction.mul(self, other: Fraction) -> Fraction fails Overflow {
 
 pub fn Fraction.div(self, other: Fraction) -> Fraction fails DivisionByZero | Overflow {
   claim (fails DivisionByZero) == (other.top() == 0)
-  claim if other.top() != 0 {
-    succeeds == fits(@top() * other.bottom(), @bottom() * other.top())
-  }
-
+  claim succeeds == quotient_fits(self, other)
   claim if succeeds {
     result.equals(@top() * other.bottom(), @bottom() * other.top())
   }
@@ -163,6 +156,7 @@ pub fn Fraction.div(self, other: Fraction) -> Fraction fails DivisionByZero | Ov
 
 // Returns self * factor + offset, where only the answer has to fit.
 internal fn Fraction.mul_add(self, factor: Fraction, offset: Fraction) -> Fraction fails Overflow {
+  claim succeeds == multiply_add_fits(self, factor, offset)
   claim if succeeds { result.is_multiply_add(self, factor, offset) }
 
   below = @denominator.mul(factor.denominator)
@@ -174,6 +168,7 @@ internal fn Fraction.mul_add(self, factor: Fraction, offset: Fraction) -> Fracti
 internal fn Fraction.undo_mul_add(self, factor: Fraction, offset: Fraction) -> Fraction
     fails Overflow {
   proved require factor.top() > 0
+  claim succeeds == subtract_divide_fits(self, offset, factor)
   claim if succeeds { @is_multiply_add(result, factor, offset) }
 
   above = @numerator.mul(offset.denominator).sub(offset.numerator.mul(@denominator))
@@ -247,6 +242,34 @@ pub spec fn fits(top: Int, bottom: Int) -> Bool {
   opaque
   common = gcd(top.abs(), bottom.abs())
   common > 0 and within_limit(top.abs() / common, bottom.abs() / common)
+}
+
+pub spec fn sum_fits(a: Fraction, b: Fraction) -> Bool {
+  fits(a.top() * b.bottom() + b.top() * a.bottom(), a.bottom() * b.bottom())
+}
+
+pub spec fn difference_fits(a: Fraction, b: Fraction) -> Bool {
+  fits(a.top() * b.bottom() - b.top() * a.bottom(), a.bottom() * b.bottom())
+}
+
+pub spec fn product_fits(a: Fraction, b: Fraction) -> Bool {
+  fits(a.top() * b.top(), a.bottom() * b.bottom())
+}
+
+pub spec fn quotient_fits(a: Fraction, b: Fraction) -> Bool {
+  b.top() != 0 and fits(a.top() * b.bottom(), a.bottom() * b.top())
+}
+
+// Whether a * b + c is within the limit.
+pub spec fn multiply_add_fits(a: Fraction, b: Fraction, c: Fraction) -> Bool {
+  below = a.bottom() * b.bottom()
+  fits(a.top() * b.top() * c.bottom() + c.top() * below, below * c.bottom())
+}
+
+// Whether (a - b) / c is within the limit.
+pub spec fn subtract_divide_fits(a: Fraction, b: Fraction, c: Fraction) -> Bool {
+  above = a.top() * b.bottom() - b.top() * a.bottom()
+  fits(above * c.bottom(), a.bottom() * b.bottom() * c.top())
 }
 
 spec fn within_limit(top: Int, bottom: Int) -> Bool {

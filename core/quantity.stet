@@ -1,7 +1,9 @@
 // Quantities, such as a length, a cup of flour or a rise in temperature. A unit's zero plays no
 // part in them.
 import ./dimension { Dimension, Incompatible, check_same }
-import ./fraction { DivisionByZero, Fraction, Overflow, order }
+import ./fraction {
+  DivisionByZero, Fraction, Overflow, difference_fits, order, product_fits, quotient_fits, sum_fits,
+}
 import ./unit { Unit }
 
 // The amount is kept in base units, so 1 ft == 12 in.
@@ -19,6 +21,7 @@ Quantity is Shown {
 }
 
 pub fn Quantity.new(amount: Fraction, unit: Unit) -> Quantity fails Overflow {
+  claim succeeds == product_fits(amount, unit.factor)
   claim if succeeds { identical(result.dimension, unit.dimension) }
   claim if succeeds { result.base_amount.is_product(amount, unit.factor) }
 
@@ -27,6 +30,7 @@ pub fn Quantity.new(amount: Fraction, unit: Unit) -> Quantity fails Overflow {
 
 pub fn Quantity.amount_in(self, unit: Unit) -> Fraction fails Incompatible | Overflow {
   claim (fails Incompatible) == (@dimension != unit.dimension)
+  claim succeeds == (@dimension == unit.dimension and quotient_fits(@base_amount, unit.factor))
   claim if succeeds { result.is_quotient(@base_amount, unit.factor) }
 
   check_same(@dimension, unit.dimension)
@@ -35,6 +39,7 @@ pub fn Quantity.amount_in(self, unit: Unit) -> Fraction fails Incompatible | Ove
 
 pub fn Quantity.add(self, other: Quantity) -> Quantity fails Incompatible | Overflow {
   claim (fails Incompatible) == (@dimension != other.dimension)
+  claim succeeds == (@dimension == other.dimension and sum_fits(@base_amount, other.base_amount))
   claim if succeeds { identical(result.dimension, @dimension) }
   claim if succeeds { result.base_amount.is_sum(@base_amount, other.base_amount) }
 
@@ -44,6 +49,8 @@ pub fn Quantity.add(self, other: Quantity) -> Quantity fails Incompatible | Over
 
 pub fn Quantity.sub(self, other: Quantity) -> Quantity fails Incompatible | Overflow {
   claim (fails Incompatible) == (@dimension != other.dimension)
+  claim succeeds
+    == (@dimension == other.dimension and difference_fits(@base_amount, other.base_amount))
   claim if succeeds { identical(result.dimension, @dimension) }
   claim if succeeds {
     result.base_amount.is_difference(@base_amount, other.base_amount)
@@ -78,6 +85,7 @@ pub fn Quantity.abs(self) -> Quantity {
 
 // Multiplies by a plain number.
 pub fn Quantity.scale(self, factor: Fraction) -> Quantity fails Overflow {
+  claim succeeds == product_fits(@base_amount, factor)
   claim if succeeds { identical(result.dimension, @dimension) }
   claim if succeeds { result.base_amount.is_product(@base_amount, factor) }
 
@@ -85,6 +93,9 @@ pub fn Quantity.scale(self, factor: Fraction) -> Quantity fails Overflow {
 }
 
 pub fn Quantity.mul(self, other: Quantity) -> Quantity fails Overflow {
+  claim succeeds
+    == (@dimension.product_fits(other.dimension, 1)
+      and product_fits(@base_amount, other.base_amount))
   claim if succeeds { result.dimension.is_product(@dimension, other.dimension, 1) }
   claim if succeeds {
     result.base_amount.is_product(@base_amount, other.base_amount)
@@ -98,6 +109,9 @@ pub fn Quantity.mul(self, other: Quantity) -> Quantity fails Overflow {
 
 pub fn Quantity.div(self, other: Quantity) -> Quantity fails DivisionByZero | Overflow {
   claim (fails DivisionByZero) == (other.base_amount.top() == 0)
+  claim succeeds
+    == (@dimension.product_fits(other.dimension, -1)
+      and quotient_fits(@base_amount, other.base_amount))
   claim if succeeds { result.dimension.is_product(@dimension, other.dimension, -1) }
   claim if succeeds {
     result.base_amount.is_quotient(@base_amount, other.base_amount)

@@ -1,7 +1,9 @@
 // Absolute readings, such as what a thermometer shows. A reading is a point on a scale and not an
 // amount of something, so there's no way to add two, or to multiply one.
 import ./dimension { Dimension, Incompatible, check_same }
-import ./fraction { Fraction, Overflow, order }
+import ./fraction {
+  Fraction, Overflow, difference_fits, multiply_add_fits, order, subtract_divide_fits, sum_fits,
+}
 import ./quantity { Quantity }
 import ./unit { Unit }
 
@@ -18,6 +20,7 @@ Reading is Shown {
 }
 
 pub fn Reading.new(amount: Fraction, unit: Unit) -> Reading fails Overflow {
+  claim succeeds == multiply_add_fits(amount, unit.factor, unit.zero)
   claim if succeeds { identical(result.dimension, unit.dimension) }
   claim if succeeds {
     result.base_amount.is_multiply_add(amount, unit.factor, unit.zero)
@@ -29,6 +32,8 @@ pub fn Reading.new(amount: Fraction, unit: Unit) -> Reading fails Overflow {
 // Returns what an instrument marked in `unit` would show.
 pub fn Reading.amount_in(self, unit: Unit) -> Fraction fails Incompatible | Overflow {
   claim (fails Incompatible) == (@dimension != unit.dimension)
+  claim succeeds
+    == (@dimension == unit.dimension and subtract_divide_fits(@base_amount, unit.zero, unit.factor))
   claim if succeeds { @base_amount.is_multiply_add(result, unit.factor, unit.zero) }
 
   check_same(@dimension, unit.dimension)
@@ -38,6 +43,8 @@ pub fn Reading.amount_in(self, unit: Unit) -> Fraction fails Incompatible | Over
 // Returns how far this reading is above `other`.
 pub fn Reading.sub(self, other: Reading) -> Quantity fails Incompatible | Overflow {
   claim (fails Incompatible) == (@dimension != other.dimension)
+  claim succeeds
+    == (@dimension == other.dimension and difference_fits(@base_amount, other.base_amount))
   claim if succeeds { identical(result.dimension, @dimension) }
   claim if succeeds {
     result.base_amount.is_difference(@base_amount, other.base_amount)
@@ -50,6 +57,8 @@ pub fn Reading.sub(self, other: Reading) -> Quantity fails Incompatible | Overfl
 // Returns the reading that's `difference` above this one. To go down, add `difference.neg()`.
 pub fn Reading.add(self, difference: Quantity) -> Reading fails Incompatible | Overflow {
   claim (fails Incompatible) == (@dimension != difference.dimension)
+  claim succeeds
+    == (@dimension == difference.dimension and sum_fits(@base_amount, difference.base_amount))
   claim if succeeds { identical(result.dimension, @dimension) }
   claim if succeeds {
     result.base_amount.is_sum(@base_amount, difference.base_amount)

@@ -1,7 +1,10 @@
 // Units and prefixes. Each unit knows its exact size in base units, so a conversion doesn't depend
 // on the route by which either unit was declared.
 import ./dimension { BaseDimension, Dimension, Incompatible, check_same }
-import ./fraction { DivisionByZero, Fraction, Overflow, same_value }
+import ./fraction {
+  DivisionByZero, Fraction, Overflow, multiply_add_fits, product_fits, quotient_fits, same_value,
+  value_fits,
+}
 
 // A reading of x in this unit is x * factor + zero in base units, and a difference is x * factor.
 pub type Unit {
@@ -51,6 +54,10 @@ pub fn Unit.one() -> Unit {
 pub fn Unit.derive(self, symbol: Str, factor: Fraction, zero: Fraction = Fraction(0)) -> Unit
     fails FactorNotPositive | Overflow {
   claim (fails FactorNotPositive) == (factor.top() <= 0)
+  claim if factor.top() > 0 {
+    succeeds == (product_fits(factor, @factor) and multiply_add_fits(zero, @factor, @zero))
+  }
+
   claim if succeeds { identical(result.dimension, @dimension) }
   claim if succeeds { result.factor.is_product(factor, @factor) }
   claim if succeeds { result.zero.is_multiply_add(zero, @factor, @zero) }
@@ -67,14 +74,16 @@ pub fn Unit.derive(self, symbol: Str, factor: Fraction, zero: Fraction = Fractio
 // The zero is kept, so a reading of 20,000 m°C is 20 °C.
 pub fn Unit.prefixed(self, prefix: Prefix) -> Unit fails FactorNotPositive | Overflow {
   claim (fails FactorNotPositive) == (prefix.factor.top() <= 0)
+  claim if prefix.factor.top() > 0 { succeeds == product_fits(prefix.factor, @factor) }
   claim if succeeds { identical(result.dimension, @dimension) }
   claim if succeeds {
     result.factor.is_product(prefix.factor, @factor) and result.zero == @zero
   }
 
+  spec (top, bottom) = (@zero.top() * @factor.bottom(), @zero.bottom() * @factor.bottom())
+  proof value_fits(@zero, top, bottom)
   unit = @derive("{prefix.symbol}{grouped(@symbol, operators)}", prefix.factor)
-  spec below = @factor.bottom()
-  proof same_value(unit.zero, @zero, @zero.top() * below, @zero.bottom() * below)
+  proof same_value(unit.zero, @zero, top, bottom)
   unit
 }
 
@@ -89,6 +98,8 @@ pub fn Unit.named(self, symbol: Str) -> Unit {
 // A product, quotient or power uses only its units' sizes, so J/°C is the same size as J/K. Its
 // zero is that of the base units.
 pub fn Unit.mul(self, other: Unit) -> Unit fails Overflow {
+  claim succeeds
+    == (@dimension.product_fits(other.dimension, 1) and product_fits(@factor, other.factor))
   claim if succeeds { result.dimension.is_product(@dimension, other.dimension, 1) }
   claim if succeeds {
     result.factor.is_product(@factor, other.factor) and result.zero.is_integer(0)
@@ -103,6 +114,8 @@ pub fn Unit.mul(self, other: Unit) -> Unit fails Overflow {
 }
 
 pub fn Unit.div(self, other: Unit) -> Unit fails Overflow {
+  claim succeeds
+    == (@dimension.product_fits(other.dimension, -1) and quotient_fits(@factor, other.factor))
   claim if succeeds { result.dimension.is_product(@dimension, other.dimension, -1) }
   claim if succeeds {
     result.factor.is_quotient(@factor, other.factor) and result.zero.is_integer(0)
@@ -130,6 +143,7 @@ pub fn Unit.pow(self, exponent: Int) -> Unit fails Overflow {
 // Returns how many of `other` make one of this unit.
 pub fn Unit.factor_to(self, other: Unit) -> Fraction fails Incompatible | Overflow {
   claim (fails Incompatible) == (@dimension != other.dimension)
+  claim succeeds == (@dimension == other.dimension and quotient_fits(@factor, other.factor))
   claim if succeeds { result.is_quotient(@factor, other.factor) }
 
   check_same(@dimension, other.dimension)
@@ -138,6 +152,7 @@ pub fn Unit.factor_to(self, other: Unit) -> Fraction fails Incompatible | Overfl
 
 // Returns how many of this unit there are in an amount of base units.
 internal fn Unit.count_in(self, base_amount: Fraction) -> Fraction fails Overflow {
+  claim succeeds == quotient_fits(base_amount, @factor)
   claim if succeeds { result.is_quotient(base_amount, @factor) }
 
   base_amount.div(@factor) catch DivisionByZero(_) { panic("a factor is positive") }

@@ -1,0 +1,41 @@
+// Amounts at the limit of 4,096 bits, which generated values don't reach.
+import quantities { Fraction, Overflow, Prefix, Quantity, Reading, Unit }
+import ./units { celsius, fahrenheit, kelvin, meter, second }
+
+// Twice the first overflows, and so does half of the second.
+const huge = Fraction(2).pow(4095)
+const tiny = Fraction(2).pow(-4095)
+
+test "quantities overflow only if the answer does" {
+  (large, small) = (Quantity(huge, meter), Quantity(tiny, meter))
+  expect small.add(small) == small.scale(Fraction(2)) and small.sub(small).base_amount.sign() == 0
+  expect large.mul(small) == Quantity(Fraction(1), meter.pow(2))
+  expect small.div(small) == Quantity(Fraction(1), Unit.one())
+  expect small.amount_in(meter.derive("u", tiny)) == Fraction(1)
+
+  expect large.add(small) fails Overflow {}
+  expect large.sub(large.neg()) fails Overflow {}
+  expect small.scale(Fraction(1, 2)) fails Overflow {}
+  expect large.div(small) fails Overflow {}
+}
+
+test "readings overflow only if the answer does" {
+  cold = Reading(tiny, kelvin)
+  expect cold.add(Quantity(tiny, kelvin)).sub(cold) == Quantity(tiny, celsius)
+  expect cold.amount_in(fahrenheit) fails Overflow {}
+
+  // The product of the amount and the factor is over the limit, and the zero brings it back.
+  steep = kelvin.derive("u", Fraction(2), zero: huge.neg())
+  expect Reading(huge, steep) == Reading(huge, kelvin)
+  expect Reading(huge, kelvin).amount_in(steep) == huge
+}
+
+test "units overflow only if their factor or zero does" {
+  (large, small) = (meter.derive("L", huge), second.derive("S", tiny))
+  expect large.mul(small).factor == Fraction(1) and large.div(large).factor == Fraction(1)
+  expect large.prefixed(Prefix { symbol: "t", factor: tiny }).factor_to(meter) == Fraction(1)
+
+  expect large.div(small) fails Overflow {}
+  expect large.derive("u", Fraction(2)) fails Overflow {}
+  expect large.derive("u", Fraction(1), zero: Fraction(2)) fails Overflow {}
+}
