@@ -67,9 +67,8 @@ pub fn Dimension.div(self, other: Dimension) -> Dimension fails Overflow {
 }
 
 pub fn Dimension.pow(self, power: Int) -> Dimension fails Overflow {
-  claim if succeeds {
-    every base: BaseDimension { result.exponent(base) == @exponent(base) * power }
-  }
+  claim succeeds == @power_fits(power)
+  claim if succeeds { result.is_power(self, power) }
 
   Dimension.scalar().times_power(self, power)
 }
@@ -127,9 +126,17 @@ pub spec fn Dimension.is_product(self, left: Dimension, right: Dimension, power:
   }
 }
 
+pub spec fn Dimension.is_power(self, other: Dimension, power: Int) -> Bool {
+  every base: BaseDimension { @exponent(base) == other.exponent(base) * power }
+}
+
 // Whether each exponent of this times `other` to the given power fits in an Int.
 pub spec fn Dimension.product_fits(self, other: Dimension, power: Int) -> Bool {
   every base: BaseDimension { is_int(@exponent(base) + other.exponent(base) * power) }
+}
+
+pub spec fn Dimension.power_fits(self, power: Int) -> Bool {
+  every base: BaseDimension { is_int(@exponent(base) * power) }
 }
 
 spec fn is_int(n: Int) -> Bool { Int.min_value() <= n <= Int.max_value() }

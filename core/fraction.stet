@@ -1,5 +1,5 @@
 // Exact fractions, which every amount, factor and zero is made of.
-part numerals
+part numerals, powers
 
 import big { Integer, Nat }
 import ./gcd as euclid { gcd }
@@ -176,26 +176,6 @@ internal fn Fraction.undo_mul_add(self, factor: Fraction, offset: Fraction) -> F
   reduce(above.mul(factor.denominator), below.mul(factor.numerator))
 }
 
-// Anything to the power 0 is 1.
-pub fn Fraction.pow(self, exponent: Int) -> Fraction fails DivisionByZero | Overflow {
-  claim if succeeds and @top() > 0 { result.top() > 0 }
-
-  var base = if exponent < 0 { Fraction(1).div(self) } else { copy self }
-  var product = Fraction(1), remaining = exponent
-  while remaining != 0 {
-    invariant if @top() > 0 { base.top() > 0 and product.top() > 0 }
-    decreases remaining.abs()
-
-    if remaining % 2 != 0 { product = product.mul(base) }
-    remaining /= 2
-
-    // A last square that isn't needed could overflow when the answer doesn't.
-    if remaining != 0 { base = base.mul(base) }
-  }
-
-  product
-}
-
 // The claims are written in these terms, whose arithmetic has no limits.
 
 pub spec fn Fraction.top(self) -> Int { @numerator.value() }
@@ -302,6 +282,13 @@ pub proof fn same_value(a: Fraction, b: Fraction, top: Int, bottom: Int) {
   euclid.lowest_terms_are_unique(a.top().abs(), a.bottom(), b.top().abs(), b.bottom())
   a.numerator.equals_by_value(b.numerator)
   a.denominator.equals_by_value(b.denominator)
+}
+
+proof fn in_lowest_terms(x: Fraction, top: Int, bottom: Int) {
+  require bottom > 0, gcd(top.abs(), bottom) == 1, x.equals(top, bottom)
+  claim x.top() == top and x.bottom() == bottom
+
+  euclid.lowest_terms_are_unique(x.top().abs(), x.bottom(), top.abs(), bottom)
 }
 
 pub proof fn cancel(a: Int, b: Int, factor: Int) {

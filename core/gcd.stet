@@ -85,3 +85,47 @@ pub proof fn lowest_terms_are_unique(a: Int, b: Int, c: Int, d: Int) {
   scales(a, b, d)
   scales(c, d, b)
 }
+
+pub proof fn commutes(a: Int, b: Int) {
+  require a >= 0, b >= 0
+  claim gcd(a, b) == gcd(b, a)
+}
+
+// If a/b is in lowest terms, so are its powers.
+pub proof fn powers_are_coprime(a: Int, b: Int, n: Int) {
+  require a >= 0, b > 0, gcd(a, b) == 1
+  claim a.power(n) >= 0 and gcd(a.power(n), b.power(n)) == 1
+
+  power_is_coprime(a, b, n)
+  commutes(a.power(n), b)
+  power_is_coprime(b, a.power(n), n)
+  commutes(a.power(n), b.power(n))
+}
+
+proof fn power_is_coprime(a: Int, b: Int, n: Int) {
+  require a >= 0, b >= 0, gcd(a, b) == 1
+  decreases n
+  claim a.power(n) >= 0 and gcd(a.power(n), b) == 1
+
+  if n > 0 {
+    power_is_coprime(a, b, n - 1)
+    product_is_coprime(a, a.power(n - 1), b)
+  }
+}
+
+proof fn product_is_coprime(a: Int, b: Int, c: Int) {
+  require a >= 0, b >= 0, c >= 0, gcd(a, c) == 1, gcd(b, c) == 1
+  claim gcd(a * b, c) == 1
+
+  if b > 0 and c > 0 {
+    // What divides a * b and c divides gcd(a * b, c * b), which is b, and so divides gcd(b, c).
+    common = gcd(a * b, c)
+    divides_both(a * b, c)
+    (x, y) = (a * b / common, c / common)
+    scales(a, c, b)
+    scales(x, y * b, common)
+    prove b == gcd(x, y * b) * common
+    scales(gcd(x, y * b), y, common)
+    prove gcd(gcd(x, y * b), y) * common == 1
+  }
+}

@@ -2,7 +2,8 @@
 // part in them.
 import ./dimension { Dimension, Incompatible, check_same }
 import ./fraction {
-  DivisionByZero, Fraction, Overflow, difference_fits, order, product_fits, quotient_fits, sum_fits,
+  DivisionByZero, Fraction, Overflow, difference_fits, order, power_fits, product_fits,
+  quotient_fits, sum_fits,
 }
 import ./unit { Unit }
 
@@ -124,5 +125,10 @@ pub fn Quantity.div(self, other: Quantity) -> Quantity fails DivisionByZero | Ov
 }
 
 pub fn Quantity.pow(self, exponent: Int) -> Quantity fails DivisionByZero | Overflow {
+  claim (fails DivisionByZero) == (@base_amount.top() == 0 and exponent < 0)
+  claim succeeds == (@dimension.power_fits(exponent) and power_fits(@base_amount, exponent))
+  claim if succeeds { result.dimension.is_power(@dimension, exponent) }
+  claim if succeeds { result.base_amount.is_power(@base_amount, exponent) }
+
   Quantity { base_amount: @base_amount.pow(exponent), dimension: @dimension.pow(exponent) }
 }

@@ -2,8 +2,8 @@
 // on the route by which either unit was declared.
 import ./dimension { BaseDimension, Dimension, Incompatible, check_same }
 import ./fraction {
-  DivisionByZero, Fraction, Overflow, multiply_add_fits, product_fits, quotient_fits, same_value,
-  value_fits,
+  DivisionByZero, Fraction, Overflow, multiply_add_fits, power_fits, product_fits, quotient_fits,
+  same_value, value_fits,
 }
 
 // A reading of x in this unit is x * factor + zero in base units, and a difference is x * factor.
@@ -130,7 +130,11 @@ pub fn Unit.div(self, other: Unit) -> Unit fails Overflow {
 }
 
 pub fn Unit.pow(self, exponent: Int) -> Unit fails Overflow {
-  claim if succeeds { result.zero.is_integer(0) }
+  claim succeeds == (@dimension.power_fits(exponent) and power_fits(@factor, exponent))
+  claim if succeeds { result.dimension.is_power(@dimension, exponent) }
+  claim if succeeds {
+    result.factor.is_power(@factor, exponent) and result.zero.is_integer(0)
+  }
 
   Unit {
     symbol: "{grouped(@symbol, operators)}^{exponent}",

@@ -1,6 +1,6 @@
 import quantities { DivisionByZero, Fraction, Incompatible, Overflow, Quantity, Unit }
 import ./units {
-  celsius, fahrenheit, foot, hour, inch, joule, kelvin, kilogram, meter, mile, second,
+  celsius, fahrenheit, foot, hour, inch, joule, kelvin, kilogram, meter, mile, minute, second,
 }
 
 fn whole(amount: Int, unit: Unit) -> Quantity { Quantity(Fraction(amount), unit) }
@@ -32,6 +32,25 @@ test "dimensions are carried through products, quotients and powers" {
   expect energy.amount_in(joule) == Fraction.parse("359720.57088")
   percent = Unit.one().derive("%", Fraction(1, 100))
   expect whole(3, inch).div(whole(1, foot)).amount_in(percent) == Fraction(25)
+}
+
+test "a negative power inverts the amount, the factor and the dimension" {
+  hertz = Unit.one().div(second)
+  expect minute.pow(-1).factor_to(hertz) == Fraction(1, 60)
+  expect whole(2, second).pow(-1) == Quantity(Fraction(1, 2), hertz)
+  expect whole(-2, minute).pow(-3).amount_in(minute.pow(-3)) == Fraction(-1, 8)
+}
+
+test "a power is repeated multiplication or division" {
+  (unit, exponent) = (each(minute, fahrenheit, mile.div(hour)), each(-4..=4))
+  base = Quantity(Fraction(-3, 7), unit)
+  var power = whole(1, Unit.one()), power_unit = Unit.one()
+  for _ in 0..exponent.abs() {
+    power = if exponent < 0 { power.div(base) } else { power.mul(base) }
+    power_unit = if exponent < 0 { power_unit.div(unit) } else { power_unit.mul(unit) }
+  }
+
+  expect base.pow(exponent) == power and unit.pow(exponent).named("u") == power_unit.named("u")
 }
 
 test "a rise of twenty degrees ignores the scale's zero" {
