@@ -5,7 +5,9 @@ part format_text, format_lemmas
 import big { Nat }
 import ./carry { Carried, carry, worth, worth_grows }
 import ./dimension { Incompatible, check_same }
-import ./fraction { Fraction, Overflow }
+import ./fraction {
+  Fraction, Overflow, fits, fits_by_value, order, product_fits, quotient_fits, whole_if_divisible,
+}
 import ./quantity { Quantity }
 import ./reading { Reading }
 import ./unit { Unit }
@@ -60,20 +62,22 @@ pub type Format {
   sizes: List<Nat>,
 }
   claim @units.size == @sizes.size + 1
+  claim is_one_dimension(@units)
   claim @step_size.top() > 0 and @step_size.is_product(@style.step, @units[@sizes.size].factor)
   claim every i, size in @sizes { is_size_of(@units[i], size, @step_size) }
 
 // Takes the units from the largest to the smallest.
 pub fn Format.new(units: [Unit], style: Style = Style {}) -> Format
     fails FormatError | Incompatible | Overflow {
+  claim succeeds == (can_carry(units, style.step) and steps_fit(units, style.step))
+  claim if can_carry(units, style.step) { succeeds or fails Overflow(_) }
+  claim if fails Overflow(_) { not steps_fit(units, style.step) }
   claim if succeeds { identical(result.units, units) and result.style == style }
-  claim if succeeds {
-    every unit in units { unit.dimension == units[units.size - 1].dimension }
-  }
 
   last = units.last() else fail FormatError.no_units
   if style.step.sign() <= 0 { fail FormatError.step_not_positive }
   for unit in units { check_same(unit.dimension, last.dimension) }
+  prove is_one_dimension(units)
   for i in 1..units.size {
     if units[i].factor.compare(units[i - 1].factor) >= 0 {
       fail FormatError.not_descending(units[i].symbol)
@@ -84,7 +88,11 @@ pub fn Format.new(units: [Unit], style: Style = Style {}) -> Format
   var sizes = List<Nat>()
   for at in 0..units.size - 1 {
     invariant sizes.size == at and every i, size in sizes { is_size_of(units[i], size, step_size) }
+    invariant every i in 0..at {
+      is_whole_steps(units[i], style.step, last) and size_fits(units[i], style.step, last)
+    }
 
+    proof counts_steps(units[at], style.step, last, step_size)
     sizes.push(steps_in(units[at], step_size))
   }
 
@@ -93,12 +101,19 @@ pub fn Format.new(units: [Unit], style: Style = Style {}) -> Format
 
 fn steps_in(unit: Unit, step_size: Fraction) -> Nat {
   proved require step_size.top() > 0
+  claim (fails Overflow) == not quotient_fits(unit.factor, step_size)
+  claim succeeds == (quotient_fits(unit.factor, step_size) and divides(step_size, unit.factor))
   claim if succeeds { is_size_of(unit, result, step_size) }
 
   steps = unit.factor.div(step_size) catch fraction.DivisionByZero(_) {
     panic("a step is positive")
   }
 
+  proof whole_if_divisible(
+    steps,
+    unit.factor.top() * step_size.bottom(),
+    unit.factor.bottom() * step_size.top(),
+  )
   if not steps.is_whole() { fail FormatError.not_whole_steps(unit.symbol) }
   steps.numerator.magnitude
 }
@@ -118,6 +133,7 @@ pub fn Format.parts(self, quantity: Quantity) -> Parts fails Incompatible | Over
 pub fn Format.reading_parts(self, reading: Reading) -> Parts
     fails FormatError | Incompatible | Overflow {
   claim (fails Incompatible) == (reading.dimension != @last_unit().dimension)
+  claim (fails FormatError) == (reading.dimension == @last_unit().dimension and not @has_one_zero())
   claim if succeeds { result.is_carried(@units) }
   claim if succeeds {
     any above_zero: Fraction {
@@ -160,6 +176,58 @@ fn Format.split(self, base_amount: Fraction) -> Parts fails Overflow {
   }
 
   parts
+}
+
+// Whether the units descend within one dimension, and each but the last is a whole number of steps.
+pub spec fn can_carry(units: [Unit], step: Fraction) -> Bool {
+  if units.is_empty() { return false }
+  last = units[units.size - 1]
+  step.top() > 0
+    and is_one_dimension(units)
+    and (every i in 1..units.size { order(units[i].factor, units[i - 1].factor) < 0 })
+    and every i in 0..units.size - 1 { is_whole_steps(units[i], step, last) }
+}
+
+// Whether a step in base units is within the limit, and so is the number of steps in each unit but
+// the last.
+pub spec fn steps_fit(units: [Unit], step: Fraction) -> Bool {
+  if units.is_empty() { return true }
+  last = units[units.size - 1]
+  product_fits(step, last.factor)
+    and every i in 0..units.size - 1 { size_fits(units[i], step, last) }
+}
+
+spec fn is_one_dimension(units: [Unit]) -> Bool {
+  opaque
+  every unit in units { unit.dimension == units[units.size - 1].dimension }
+}
+
+spec fn is_whole_steps(unit: Unit, step: Fraction, last: Unit) -> Bool {
+  (top, bottom) = steps_per(unit, step, last)
+  bottom > 0 and top % bottom == 0
+}
+
+spec fn size_fits(unit: Unit, step: Fraction, last: Unit) -> Bool {
+  (top, bottom) = steps_per(unit, step, last)
+  fits(top, bottom)
+}
+
+// The number of steps in a unit, as a numerator and a denominator.
+spec fn steps_per(unit: Unit, step: Fraction, last: Unit) -> (Int, Int) {
+  (
+    unit.factor.top() * step.bottom() * last.factor.bottom(),
+    unit.factor.bottom() * step.top() * last.factor.top(),
+  )
+}
+
+spec fn divides(small: Fraction, large: Fraction) -> Bool {
+  small.top() > 0 and large.top() * small.bottom() % (large.bottom() * small.top()) == 0
+}
+
+pub spec fn Format.has_one_zero(self) -> Bool {
+  every a in @units {
+    every b in @units { a.zero == b.zero }
+  }
 }
 
 // Whether the parts add up to the amount after a single rounding, and leave nothing to carry.

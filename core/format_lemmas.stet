@@ -1,6 +1,35 @@
-// Why a count of steps that has been carried gives parts that are each below the previous unit.
+// The arithmetic behind a format's claims.
 part of format
 
+// Dividing a unit by `step_size` counts its steps.
+proof fn counts_steps(unit: Unit, step: Fraction, last: Unit, step_size: Fraction) {
+  require step.top() > 0, step_size.top() > 0, step_size.is_product(step, last.factor)
+  claim quotient_fits(unit.factor, step_size) == size_fits(unit, step, last)
+  claim divides(step_size, unit.factor) == is_whole_steps(unit, step, last)
+
+  (top, bottom) = steps_per(unit, step, last)
+  (above, below) = (unit.factor.top() * step_size.bottom(), unit.factor.bottom() * step_size.top())
+  multiply_both_sides(
+    step_size.top() * (step.bottom() * last.factor.bottom()),
+    step.top() * last.factor.top() * step_size.bottom(),
+    unit.factor.top() * unit.factor.bottom(),
+  )
+  fits_by_value(top, bottom, above, below)
+  stays_whole(top, bottom, above, below)
+  stays_whole(above, below, top, bottom)
+}
+
+proof fn stays_whole(a: Int, b: Int, c: Int, d: Int) {
+  require a >= 0, b > 0, c >= 0, d > 0, a * d == c * b
+  claim if a % b == 0 { c % d == 0 }
+
+  if a % b == 0 {
+    fraction.cancel(c, a / b * d, b)
+    division_is_unique(c, d, a / b, 0)
+  }
+}
+
+// A count of steps that has been carried gives parts that are each below the previous unit.
 proof fn part_is_less(format: Format, parts: Parts, carried: Carried, i: Int) {
   require format.are_counts(parts, carried),
     carried.is_carried(format.sizes),

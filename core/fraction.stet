@@ -272,6 +272,14 @@ pub proof fn value_fits(known: Fraction, top: Int, bottom: Int) {
   )
 }
 
+// Whether a value is within the limit doesn't depend on how it's written.
+pub proof fn fits_by_value(a: Int, b: Int, c: Int, d: Int) {
+  require b > 0, d > 0, a * d == c * b
+  claim fits(a, b) == fits(c, d)
+
+  euclid.same_lowest_terms(a.abs(), b, c.abs(), d)
+}
+
 // Each value has only one Fraction.
 pub proof fn same_value(a: Fraction, b: Fraction, top: Int, bottom: Int) {
   require bottom > 0, a.equals(top, bottom), b.equals(top, bottom)
@@ -289,6 +297,18 @@ proof fn in_lowest_terms(x: Fraction, top: Int, bottom: Int) {
   claim x.top() == top and x.bottom() == bottom
 
   euclid.lowest_terms_are_unique(x.top().abs(), x.bottom(), top.abs(), bottom)
+}
+
+pub proof fn whole_if_divisible(x: Fraction, top: Int, bottom: Int) {
+  require bottom > 0, top >= 0, x.equals(top, bottom)
+  claim (x.bottom() == 1) == (top % bottom == 0)
+
+  if top % bottom == 0 {
+    cancel(x.top(), top / bottom * x.bottom(), bottom)
+    in_lowest_terms(x, top / bottom, 1)
+  } else if x.bottom() == 1 {
+    division_is_unique(top, bottom, x.top(), 0)
+  }
 }
 
 pub proof fn cancel(a: Int, b: Int, factor: Int) {

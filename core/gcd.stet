@@ -86,6 +86,18 @@ pub proof fn lowest_terms_are_unique(a: Int, b: Int, c: Int, d: Int) {
   scales(c, d, b)
 }
 
+// Equal fractions reduce to the same terms.
+pub proof fn same_lowest_terms(a: Int, b: Int, c: Int, d: Int) {
+  require a >= 0, b > 0, c >= 0, d > 0, a * d == c * b
+  claim a / gcd(a, b) == c / gcd(c, d) and b / gcd(a, b) == d / gcd(c, d)
+
+  divides_both(a, b)
+  divides_both(c, d)
+  reduces(a, b)
+  reduces(c, d)
+  lowest_terms_are_unique(a / gcd(a, b), b / gcd(a, b), c / gcd(c, d), d / gcd(c, d))
+}
+
 pub proof fn commutes(a: Int, b: Int) {
   require a >= 0, b >= 0
   claim gcd(a, b) == gcd(b, a)

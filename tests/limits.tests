@@ -1,5 +1,5 @@
 // Amounts at the limit of 4,096 bits, which generated values don't reach.
-import quantities { Fraction, Overflow, Prefix, Quantity, Reading, Unit }
+import quantities { Format, Fraction, Overflow, Prefix, Quantity, Reading, Style, Unit }
 import ./units { celsius, fahrenheit, kelvin, meter, second }
 
 // Twice the first overflows, and so does half of the second.
@@ -38,4 +38,11 @@ test "units overflow only if their factor or zero does" {
   expect large.div(small) fails Overflow {}
   expect large.derive("u", Fraction(2)) fails Overflow {}
   expect large.derive("u", Fraction(1), zero: Fraction(2)) fails Overflow {}
+}
+
+test "a format's step has to fit, and so does the number of steps in each larger unit" {
+  (double, half) = (meter.derive("d", Fraction(2)), meter.derive("h", Fraction(1, 2)))
+  expect Format([double, meter], Style { step: tiny.add(tiny) }) succeeds
+  expect Format([double, meter], Style { step: tiny }) fails Overflow {}
+  expect Format([half], Style { step: tiny }) fails Overflow {}
 }

@@ -50,6 +50,29 @@ test "a reading is measured from the zero that its units share" {
   expect mixed.parts(Quantity(Fraction.parse("1.25"), kelvin)) == parts(false, [1, 250])
 }
 
+test "one unit that doesn't belong is found anywhere in a format" {
+  at = each(0..4)
+  units = [1000, 100, 10, 1].map(size => celsius.derive("u", Fraction(size)))
+  frost = Reading(Fraction(-1234), celsius)
+  expect Format(units).reading_parts(frost) == parts(true, [1, 2, 3, 4])
+
+  var changed = copy units
+  changed[at] = kelvin.derive("x", units[at].factor)
+  expect Format(changed).reading_parts(frost) fails FormatError.different_zeros
+  expect Format(changed).reading_text(frost) fails FormatError.different_zeros
+
+  changed[at] = meter.derive("x", units[at].factor)
+  expect Format(changed) fails Incompatible { .. }
+
+  changed[at] = celsius.derive("x", units[at].factor.add(Fraction(1, 2)))
+  blamed: Text = if at < 3 { "x" } else { "u" }
+  expect Format(changed) fails FormatError.not_whole_steps(blamed)
+
+  changed = copy units
+  changed.insert(at + 1, units[at].named("x"))
+  expect Format(changed) fails FormatError.not_descending("x")
+}
+
 // Tries the whole numbers on each side, and picks one by the words that define the mode.
 fn plain_round(top: Int, bottom: Int, rounding: Round) -> Int {
   (below, above) = (top.floor_div(bottom), top.ceil_div(bottom))
