@@ -32,3 +32,6 @@ pub type NotANumber = fraction.NotANumber
 pub type Incompatible = dimension.Incompatible
 pub type FactorNotPositive = unit.FactorNotPositive
 pub type FormatError = format.FormatError
+
+// Only claims use this.
+pub type Ratio = fraction.Ratio

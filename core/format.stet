@@ -2,11 +2,12 @@
 // among the units. Rounding each part by itself is what leads to 5 ft 12 in.
 part format_text, format_lemmas
 
-import big { Nat }
+import big { Integer, Nat }
 import ./carry { Carried, carry, worth, worth_grows }
 import ./dimension { Incompatible, check_same }
 import ./fraction {
-  Fraction, Overflow, fits, fits_by_value, order, product_fits, quotient_fits, whole_if_divisible,
+  Fraction, Overflow, Ratio, fits, fits_by_value, order, product_fits, quotient_fits,
+  whole_if_divisible,
 }
 import ./quantity { Quantity }
 import ./reading { Reading }
@@ -120,43 +121,52 @@ fn steps_in(unit: Unit, step_size: Fraction) -> Nat {
 
 // Rounds a quantity and splits it, for a caller who wants to choose the wording.
 pub fn Format.parts(self, quantity: Quantity) -> Parts fails Incompatible | Overflow {
+  spec exact = quantity.base_amount.ratio()
+
   claim (fails Incompatible) == (quantity.dimension != @last_unit().dimension)
-  claim if succeeds {
-    @splits(quantity.base_amount, result) and result.is_carried(@units)
-  }
+  claim if fails Overflow(_) { @has_oversized_part(exact) }
+  claim if succeeds { @splits(exact, result) and result.is_carried(@units) }
 
   check_same(quantity.dimension, @last_unit().dimension)
-  @split(quantity.base_amount)
+  @split(quantity.base_amount.numerator, quantity.base_amount.denominator)
 }
 
 // The same for a reading, which is measured from the units' zero.
 pub fn Format.reading_parts(self, reading: Reading) -> Parts
     fails FormatError | Incompatible | Overflow {
+  spec exact = @above_zero(reading)
+
   claim (fails Incompatible) == (reading.dimension != @last_unit().dimension)
   claim (fails FormatError) == (reading.dimension == @last_unit().dimension and not @has_one_zero())
-  claim if succeeds { result.is_carried(@units) }
-  claim if succeeds {
-    any above_zero: Fraction {
-      above_zero.is_difference(reading.base_amount, @last_unit().zero)
-        and @splits(above_zero, result)
-    }
-  }
+  claim if fails Overflow(_) { @has_oversized_part(exact) }
+  claim if succeeds { @splits(exact, result) and result.is_carried(@units) }
 
   last = @last_unit()
   check_same(reading.dimension, last.dimension)
   if @units.any(unit => unit.zero != last.zero) { fail FormatError.different_zeros }
-  @split(reading.base_amount.sub(last.zero))
+
+  // The difference isn't made a Fraction, since it can be over the limit until it's rounded.
+  amount = reading.base_amount
+  above =
+    amount.numerator.mul(last.zero.denominator).sub(last.zero.numerator.mul(amount.denominator))
+  @split(above, amount.denominator.mul(last.zero.denominator))
 }
 
 fn Format.last_unit(self) -> read Unit { @units[@sizes.size] }
 
-fn Format.split(self, base_amount: Fraction) -> Parts fails Overflow {
-  claim if succeeds { @splits(base_amount, result) and result.is_carried(@units) }
+// Splits top/bottom base units.
+fn Format.split(self, top: Integer, bottom: Integer) -> Parts fails Overflow {
+  spec exact = Ratio { top: top.value(), bottom: bottom.value() }
 
-  dividend = base_amount.numerator.mul(@step_size.denominator)
-  divisor = base_amount.denominator.mul(@step_size.numerator)
+  proved require bottom.value() > 0
+  claim if fails { @has_oversized_part(exact) }
+  claim if succeeds { @splits(exact, result) and result.is_carried(@units) }
+
+  dividend = top.mul(@step_size.denominator)
+  divisor = bottom.mul(@step_size.numerator)
   steps = dividend.div_rounded(divisor, @style.rounding) else panic("a step is positive")
   carried = carry(steps.magnitude, @sizes)
+  prove @is_rounding(exact, steps.sign() < 0, carried)
 
   var amounts = List<Fraction>()
   for at, count in carried.counts {
@@ -166,11 +176,10 @@ fn Format.split(self, base_amount: Fraction) -> Parts fails Overflow {
     amounts.push(Fraction.from_nat(count))
   }
 
-  amounts.push(Fraction.from_nat(carried.rest).mul(@style.step))
+  amounts.push(@style.step.times(carried.rest))
   parts = Parts { is_negative: steps.sign() < 0, amounts }
 
   prove @are_counts(parts, carried)
-  prove @is_rounding(base_amount, parts.is_negative, carried)
   prove every i in 1..@units.size { is_less(parts.amounts[i], @units[i], @units[i - 1]) } by {
     part_is_less(self, parts, carried, i)
   }
@@ -230,13 +239,33 @@ pub spec fn Format.has_one_zero(self) -> Bool {
   }
 }
 
-// Whether the parts add up to the amount after a single rounding, and leave nothing to carry.
-pub spec fn Format.splits(self, base_amount: Fraction, parts: Parts) -> Bool {
-  any carried: Carried {
-    @are_counts(parts, carried)
-      and @is_rounding(base_amount, parts.is_negative, carried)
-      and carried.is_carried(@sizes)
+// How far a reading is above the units' zero, in base units.
+pub spec fn Format.above_zero(self, reading: Reading) -> Ratio {
+  (amount, zero) = (reading.base_amount, @units[@sizes.size].zero)
+  Ratio {
+    top: amount.top() * zero.bottom() - zero.top() * amount.bottom(),
+    bottom: amount.bottom() * zero.bottom(),
   }
+}
+
+// Whether the parts add up to the amount after a single rounding, and leave nothing to carry.
+pub spec fn Format.splits(self, exact: Ratio, parts: Parts) -> Bool {
+  any carried: Carried {
+    @are_counts(parts, carried) and @is_rounding(exact, parts.is_negative, carried)
+  }
+}
+
+// Whether rounding and splitting the amount gives a part that's over the limit.
+pub spec fn Format.has_oversized_part(self, exact: Ratio) -> Bool {
+  any carried: Carried {
+    (@is_rounding(exact, false, carried) or @is_rounding(exact, true, carried))
+      and not @counts_fit(carried)
+  }
+}
+
+spec fn Format.counts_fit(self, carried: Carried) -> Bool {
+  (every count in carried.counts { fits(count.value(), 1) })
+    and fits(carried.rest.value() * @style.step.top(), @style.step.bottom())
 }
 
 spec fn Format.are_counts(self, parts: Parts, carried: Carried) -> Bool {
@@ -247,18 +276,15 @@ spec fn Format.are_counts(self, parts: Parts, carried: Carried) -> Bool {
     and parts.amounts[last].equals(carried.rest.value() * @style.step.top(), @style.step.bottom())
 }
 
-spec fn Format.is_rounding(
-  self,
-  base_amount: Fraction,
-  is_negative: Bool,
-  carried: Carried,
-) -> Bool {
+spec fn Format.is_rounding(self, exact: Ratio, is_negative: Bool, carried: Carried) -> Bool {
   steps = worth(carried.counts, @sizes, @sizes.size) + carried.rest.value()
-  (steps > 0 or not is_negative)
+  carried.counts.size == @sizes.size
+    and carried.is_carried(@sizes)
+    and (steps > 0 or not is_negative)
     and big.is_rounded_quotient(
       if is_negative { -steps } else { steps },
-      base_amount.top() * @step_size.bottom(),
-      base_amount.bottom() * @step_size.top(),
+      exact.top * @step_size.bottom(),
+      exact.bottom * @step_size.top(),
       @style.rounding,
     )
 }

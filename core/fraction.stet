@@ -62,6 +62,7 @@ pub fn Fraction.from_big(numerator: Integer, denominator: Integer) -> Fraction
 }
 
 internal fn Fraction.from_nat(number: Nat) -> Fraction fails Overflow {
+  claim succeeds == fits(number.value(), 1)
   claim if succeeds { result.is_integer(number.value()) }
 
   if number.bit_length() > max_bits { fail Overflow {} }
@@ -154,6 +155,14 @@ pub fn Fraction.div(self, other: Fraction) -> Fraction fails DivisionByZero | Ov
   Fraction.from_big(@numerator.mul(other.denominator), @denominator.mul(other.numerator))
 }
 
+// Multiplies by a count, which needn't be within the limit itself.
+internal fn Fraction.times(self, count: Nat) -> Fraction fails Overflow {
+  claim succeeds == fits(count.value() * @top(), @bottom())
+  claim if succeeds { result.equals(count.value() * @top(), @bottom()) }
+
+  reduce(count.to_integer().mul(@numerator), @denominator)
+}
+
 // Returns self * factor + offset, where only the answer has to fit.
 internal fn Fraction.mul_add(self, factor: Fraction, offset: Fraction) -> Fraction fails Overflow {
   claim succeeds == multiply_add_fits(self, factor, offset)
@@ -181,6 +190,11 @@ internal fn Fraction.undo_mul_add(self, factor: Fraction, offset: Fraction) -> F
 pub spec fn Fraction.top(self) -> Int { @numerator.value() }
 
 pub spec fn Fraction.bottom(self) -> Int { @denominator.value() }
+
+// A value that needn't be in lowest terms, or within the limit.
+pub spec data Ratio { top: Int, bottom: Int }
+
+pub spec fn Fraction.ratio(self) -> Ratio { Ratio { top: @top(), bottom: @bottom() } }
 
 // Whether this is exactly top/bottom.
 pub spec fn Fraction.equals(self, top: Int, bottom: Int) -> Bool {

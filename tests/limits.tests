@@ -1,6 +1,6 @@
 // Amounts at the limit of 4,096 bits, which generated values don't reach.
 import quantities { Format, Fraction, Overflow, Prefix, Quantity, Reading, Style, Unit }
-import ./units { celsius, fahrenheit, kelvin, meter, second }
+import ./units { celsius, fahrenheit, foot, inch, kelvin, meter, second }
 
 // Twice the first overflows, and so does half of the second.
 const huge = Fraction(2).pow(4095)
@@ -45,4 +45,25 @@ test "a format's step has to fit, and so does the number of steps in each larger
   expect Format([double, meter], Style { step: tiny.add(tiny) }) succeeds
   expect Format([double, meter], Style { step: tiny }) fails Overflow {}
   expect Format([half], Style { step: tiny }) fails Overflow {}
+}
+
+test "an amount is shown even if its number of steps is over the limit" {
+  hundredths = Style { step: Fraction(1, 100) }
+  far = Fraction.parse("1e1232")
+  expect Format([meter], hundredths).text(Quantity(far, meter)) == "{far}.00 m"
+  expect Format([kelvin], hundredths).reading_text(Reading(far, kelvin)) == "{far}.00 K"
+}
+
+test "a reading is shown even if its exact distance from the zero is over the limit" {
+  cold = Reading(tiny, kelvin)
+  expect cold.amount_in(celsius) fails Overflow {}
+  expect Format([celsius], Style { step: Fraction(1, 100) }).reading_text(cold) == "-273.15 °C"
+}
+
+test "a display overflows if one of its parts does" {
+  expect Format([foot, inch]).text(Quantity(huge, meter)) fails Overflow {}
+
+  // This rounds to 1,235 threes over 100, whose numerator is over the limit.
+  thirds = Quantity(Fraction.parse("1e1233").div(Fraction(3)), meter)
+  expect Format([meter], Style { step: Fraction(1, 100) }).text(thirds) fails Overflow {}
 }
