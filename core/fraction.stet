@@ -1,5 +1,5 @@
 // Exact fractions, which every amount, factor and zero is made of.
-part numerals, powers
+part numerals, powers, total
 
 import big { Integer, Nat }
 import ./gcd as euclid { gcd }
@@ -78,15 +78,25 @@ fn reduce(top: Integer, bottom: Integer) -> Fraction fails Overflow {
 
   proof euclid.divides_both(top.value().abs(), bottom.value())
   proof euclid.reduces(top.value().abs(), bottom.value())
-  common = euclid.of_nats(top.magnitude, bottom.magnitude)
-  above = top.magnitude.div_rem(common)?.quotient else panic("a gcd is positive")
-  below = bottom.magnitude.div_rem(common)?.quotient else panic("a gcd is positive")
+  (above, below) = lowest_terms(top.magnitude, bottom.magnitude)
   if above.bit_length() > max_bits or below.bit_length() > max_bits { fail Overflow {} }
 
   Fraction {
     numerator: Integer.from_sign_and_magnitude(top.negative, above),
     denominator: below.to_integer(),
   }
+}
+
+fn lowest_terms(top: Nat, bottom: Nat) -> (Nat, Nat) {
+  spec divisor = gcd(top.value(), bottom.value())
+
+  proved require bottom.value() > 0
+  claim result.0.value() == top.value() / divisor and result.1.value() == bottom.value() / divisor
+
+  common = euclid.of_nats(top, bottom)
+  above = top.div_rem(common)?.quotient else panic("a gcd is positive")
+  below = bottom.div_rem(common)?.quotient else panic("a gcd is positive")
+  (above, below)
 }
 
 pub fn Fraction.is_whole(self) -> Bool {

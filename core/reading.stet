@@ -2,7 +2,8 @@
 // amount of something, so there's no way to add two, or to multiply one.
 import ./dimension { Dimension, Incompatible, check_same }
 import ./fraction {
-  Fraction, Overflow, difference_fits, multiply_add_fits, order, subtract_divide_fits, sum_fits,
+  Fraction, Overflow, Ratio, Total, adds_alike, difference_fits, divides_alike, fits,
+  multiply_add_fits, order, subtract_divide_fits, sum_fits,
 }
 import ./quantity { Quantity }
 import ./unit { Unit }
@@ -79,12 +80,52 @@ pub fn Reading.compare(self, other: Reading) -> Int fails Incompatible {
 
 // Returns the average, which is the same on any scale, or none if there are no readings.
 pub fn Reading.mean(readings: [Reading]) -> Reading? fails Incompatible | Overflow {
+  spec sum = sum_of(readings, readings.size)
+
+  claim (fails Incompatible) == not is_one_dimension(readings)
+  claim succeeds == (is_one_dimension(readings) and mean_fits(readings))
+  claim if succeeds { (result is none) == readings.is_empty() }
+  claim if succeeds and result is some(mean) {
+    identical(mean.dimension, readings[0].dimension)
+      and mean.base_amount.equals(sum.top, sum.bottom * readings.size)
+  }
+
+  // These come first, so that an overflow can't hide a reading that doesn't belong.
   first = try readings.first()
-  var total = Fraction(0)
-  for reading in readings {
-    check_same(first.dimension, reading.dimension)
+  for reading in readings { check_same(first.dimension, reading.dimension) }
+  prove is_one_dimension(readings)
+
+  var total = Total.zero()
+  for at, reading in readings {
+    invariant total.ratio().equals(sum_of(readings, at))
+    invariant every count in 1..=at { sum_of(readings, count).denominator_fits() }
+
+    proof adds_alike(total.ratio(), sum_of(readings, at), reading.base_amount)
+    prove sum_of(readings, at + 1) == sum_of(readings, at).plus(reading.base_amount)
     total = total.add(reading.base_amount)
   }
 
-  Reading { base_amount: total.mul(Fraction(1, readings.size)), dimension: first.dimension }
+  proof divides_alike(total.ratio(), sum, readings.size)
+  Reading { base_amount: total.divided_by(readings.size), dimension: first.dimension }
+}
+
+spec fn is_one_dimension(readings: [Reading]) -> Bool {
+  opaque
+  every reading in readings { readings[0].dimension == reading.dimension }
+}
+
+// The exact sum of the first `count` readings, in base units.
+spec fn sum_of(readings: [Reading], count: Int) -> Ratio {
+  claim result.bottom > 0
+
+  if count <= 0 or count > readings.size { return Ratio { top: 0, bottom: 1 } }
+  sum_of(readings, count - 1).plus(readings[count - 1].base_amount)
+}
+
+// Whether the mean is within the limit, and so is the denominator of each running total.
+spec fn mean_fits(readings: [Reading]) -> Bool {
+  if readings.is_empty() { return true }
+  sum = sum_of(readings, readings.size)
+  fits(sum.top, sum.bottom * readings.size)
+    and every count in 1..=readings.size { sum_of(readings, count).denominator_fits() }
 }

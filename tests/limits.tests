@@ -1,5 +1,7 @@
 // Amounts at the limit of 4,096 bits, which generated values don't reach.
-import quantities { Format, Fraction, Overflow, Prefix, Quantity, Reading, Style, Unit }
+import quantities {
+  Format, Fraction, Incompatible, Overflow, Prefix, Quantity, Reading, Style, Unit,
+}
 import ./units { celsius, fahrenheit, foot, inch, kelvin, meter, second }
 
 // Twice the first overflows, and so does half of the second.
@@ -66,4 +68,32 @@ test "a display overflows if one of its parts does" {
   // This rounds to 1,235 threes over 100, whose numerator is over the limit.
   thirds = Quantity(Fraction.parse("1e1233").div(Fraction(3)), meter)
   expect Format([meter], Style { step: Fraction(1, 100) }).text(thirds) fails Overflow {}
+}
+
+test "a mean can be taken of readings whose sum is over the limit" {
+  hot = Reading(Fraction.parse("1e1233"), kelvin)
+  expect Reading.mean(List.filled(each(2, 3, 1000), hot)) == hot
+}
+
+test "a mean overflows if it's over the limit, or a running total's denominator is" {
+  (zero, halves) = (Reading(Fraction(0), kelvin), Reading(tiny, kelvin))
+  expect Reading.mean([halves, zero]) fails Overflow {}
+
+  // Each pair cancels, so only the order decides whether the denominators multiply.
+  third = Fraction(1, 3)
+  (a, b, c, d) =
+    (halves, Reading(tiny.neg(), kelvin), Reading(third, kelvin), Reading(third.neg(), kelvin))
+  expect Reading.mean([a, b, c, d]) == zero
+  expect Reading.mean([a, c, b, d]) fails Overflow {}
+}
+
+test "an overflow doesn't hide a reading of another dimension" {
+  length = Reading(Fraction(1), meter)
+  hot = Reading(Fraction.parse("1e1233"), kelvin)
+  expect Reading.mean([hot, hot, length]) fails Incompatible { .. }
+  expect Reading.mean([
+    Reading(tiny, kelvin),
+    Reading(Fraction(1, 3), kelvin),
+    length,
+  ]) fails Incompatible { .. }
 }

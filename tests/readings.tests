@@ -48,6 +48,12 @@ test "the mean of readings on different scales" {
     == reads(30, celsius)
 }
 
+test "a mean refuses another dimension anywhere in its list" {
+  var readings = List.filled(4, reads(20, celsius))
+  readings[each(0..4)] = reads(20, meter)
+  expect Reading.mean(readings) fails Incompatible { .. }
+}
+
 type Positive = u8 where it > 0
 data Scale { top: Positive, bottom: Positive, zero: i16 }
 
@@ -60,6 +66,18 @@ test "adding a difference back restores the reading" (a: Int, b: Int, first: Sca
   difference = later.sub(earlier)
   expect earlier.add(difference) == later and later.add(difference.neg()) == earlier
   expect earlier.add(difference).amount_in(first.on(celsius)) == Fraction(a)
+}
+
+test "readings are as far above their mean as below it" (samples: List<(i32, Scale)>) {
+  readings = samples.map(((amount, scale)) => reads(amount, scale.on(celsius)))
+  mean = Reading.mean(readings) else {
+    expect readings.is_empty()
+    return
+  }
+
+  var balance = Quantity(Fraction(0), kelvin)
+  for reading in readings { balance = balance.add(reading.sub(mean)) }
+  expect balance == Quantity(Fraction(0), kelvin)
 }
 
 test "a reading follows each scale's definition down a chain" (amount: Int, scales: List<Scale>) {
