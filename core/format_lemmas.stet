@@ -94,3 +94,72 @@ proof fn fewer_steps(
   require larger.equals(size * step_size.top(), step_size.bottom())
   claim top * larger.bottom() < larger.top() * bottom
 }
+
+// A multiple of a step needs no more places than the step does.
+proof fn multiple_has_places(amount: Fraction, step: Fraction, scale: Int) {
+  require step.top() > 0, is_multiple(amount, step), scale > 0, scale % step.bottom() == 0
+  claim amount.top() >= 0 and scale % amount.bottom() == 0
+
+  prove every count: Nat {
+    if amount.equals(count.value() * step.top(), step.bottom()) {
+      amount.top() >= 0 and scale % amount.bottom() == 0
+    }
+  } by {
+    times = scale / step.bottom()
+    fraction.denominator_divides(amount, count.value() * step.top() * times, scale)
+  }
+}
+
+proof fn places_are_exact(rest: Int, bottom: Int, places: Int, digits: Int) {
+  require 0 <= rest < bottom, big.power(10, places) % bottom == 0
+  require digits == rest * big.power(10, places) / bottom
+  claim digits * bottom == rest * big.power(10, places) and 0 <= digits < big.power(10, places)
+
+  scale = big.power(10, places)
+  division_is_unique(rest * scale, bottom, rest * (scale / bottom), 0)
+}
+
+proof fn padded_digits(number: Nat, places: Int, padded: [u8]) {
+  spec n = number.value()
+
+  require places > 0,
+    0 <= n < big.power(10, places),
+    padded == signed_decimal(n).pad_start(places, '0')
+
+  claim padded.size == places and value_of_digits(padded, 10) == n
+  claim every digit in padded { '0' <= digit <= '9' }
+
+  digit_count(n, places)
+  one_byte_each(signed_decimal(n))
+  decimal_back(n)
+  leading_zeros(places - signed_decimal(n).size, signed_decimal(n))
+}
+
+proof fn digit_count(n: Int, places: Int) {
+  require places > 0, 0 <= n < big.power(10, places)
+  decreases places
+  claim signed_decimal(n).size <= places
+    and every digit in signed_decimal(n) { '0' <= digit <= '9' }
+
+  if n >= 10 { digit_count(n / 10, places - 1) }
+}
+
+proof fn one_byte_each(digits: [u8]) {
+  require every digit in digits { '0' <= digit <= '9' }
+  decreases digits.size
+  claim digits.char_count() == digits.size
+
+  if digits.size > 0 { one_byte_each(digits[..digits.size - 1]) }
+}
+
+proof fn leading_zeros(count: Int, digits: [u8]) {
+  decreases (digits.size, max(count, 0))
+  claim value_of_digits(repeated_byte('0', count) + digits, 10) == value_of_digits(digits, 10)
+
+  if digits.size > 0 {
+    leading_zeros(count, digits[..digits.size - 1])
+  } else if count > 0 {
+    leading_zeros(count - 1, digits)
+    prove repeated_byte('0', count)[..count - 1] == repeated_byte('0', count - 1)
+  }
+}

@@ -3,35 +3,65 @@ part of format
 
 // Returns text such as "5 ft 11 in". A minus sign covers all of the parts.
 pub fn Format.text(self, quantity: Quantity) -> Text fails Incompatible | Overflow {
+  spec exact = quantity.base_amount.ratio()
+
+  claim (fails Incompatible) == (quantity.dimension != @last_unit().dimension)
+  claim if fails Overflow(_) { @has_oversized_part(exact) }
+  claim if succeeds { @shows(exact, result) }
+
   @write(@parts(quantity))
 }
 
 // The same for a reading, which is measured from the units' zero.
 pub fn Format.reading_text(self, reading: Reading) -> Text
     fails FormatError | Incompatible | Overflow {
+  spec exact = @above_zero(reading)
+
+  claim (fails Incompatible) == (reading.dimension != @last_unit().dimension)
+  claim (fails FormatError) == (reading.dimension == @last_unit().dimension and not @has_one_zero())
+  claim if fails Overflow(_) { @has_oversized_part(exact) }
+  claim if succeeds { @shows(exact, result) }
+
   @write(@reading_parts(reading))
 }
 
 fn Format.write(self, parts: Parts) -> Text {
   require parts.amounts.size == @units.size
+  proved require @is_writable(parts)
+  claim @spells(parts, result)
 
   var pieces = List<Text>()
   for i, amount in parts.amounts {
+    invariant @are_pieces(parts, pieces, i)
+    invariant if not @style.show_zeros and i < parts.amounts.size {
+      pieces.is_empty() == every earlier in 0..i { parts.amounts[earlier].top() == 0 }
+    }
+
     is_last = i == parts.amounts.size - 1
     if amount.sign() == 0 and not @style.show_zeros and not (is_last and pieces.is_empty()) {
+      prove not @is_shown(parts, i)
       continue
     }
 
     number = if is_last { @style.last_number(amount) } else { "{amount}" }
-    pieces.push(@units[i].label(number, @style.gap))
+    prove is_numeral(number, amount)
+    piece = @units[i].label(number, @style.gap)
+    prove is_piece(piece, amount, @units[i].suffix(@style.gap))
+    prove @is_shown(parts, i)
+    spec before = pieces
+    pieces.push(piece)
+    prove pieces[..pieces.size - 1] == before
   }
 
   "{if parts.is_negative { "-" } else { "" }}{pieces.join(@style.separator)}"
 }
 
-// `amount` is a multiple of the step, and isn't negative.
 fn Style.last_number(self, amount: Fraction) -> Text {
+  proved require @step.top() > 0 and is_multiple(amount, @step)
+  claim is_numeral(result, amount)
+
   if @notation is :decimal and decimal_places(@step) is some(places) {
+    proof multiple_has_places(amount, @step, big.power(10, places))
     as_decimal(amount, places)
   } else {
     as_mixed_number(amount)
@@ -40,11 +70,15 @@ fn Style.last_number(self, amount: Fraction) -> Text {
 
 // Returns how many places it takes to write a number exactly, or none if its decimal never ends.
 fn decimal_places(number: Fraction) -> Size? {
+  claim if result is some(places) { big.power(10, places) % number.bottom() == 0 }
+
   denominator = number.denominator.magnitude
   var power = Nat.from_u64(1)
 
   // Each place cancels a 2 and a 5, and the denominator has fewer of either than it has bits.
   for places in 0..denominator.bit_length() {
+    invariant power.value() == big.power(10, places)
+
     if divide(power, denominator).remainder.is_zero() { return places }
     power = power.mul(Nat.from_u64(10))
   }
@@ -53,13 +87,22 @@ fn decimal_places(number: Fraction) -> Size? {
 }
 
 fn as_decimal(amount: Fraction, places: Size) -> Text {
+  proved require amount.top() >= 0 and big.power(10, places) % amount.bottom() == 0
+  claim is_numeral(result, amount)
+
   if places == 0 { return "{amount}" }
   split = divide(amount.numerator.magnitude, amount.denominator.magnitude)
   digits = divide(split.remainder.mul(Nat.from_u64(10).pow(places)), amount.denominator.magnitude)
-  "{split.quotient}.{digits.quotient.decimal().pad_start(places, '0')}"
+  padded = digits.quotient.decimal().pad_start(places, '0')
+  proof places_are_exact(split.remainder.value(), amount.bottom(), places, digits.quotient.value())
+  proof padded_digits(digits.quotient, places, padded)
+  "{split.quotient}.{padded}"
 }
 
 fn as_mixed_number(amount: Fraction) -> Text {
+  proved require amount.top() >= 0
+  claim is_mixed_number(result, amount)
+
   split = divide(amount.numerator.magnitude, amount.denominator.magnitude)
   if amount.is_whole() or split.quotient.is_zero() {
     "{amount}"

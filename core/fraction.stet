@@ -335,6 +335,15 @@ pub proof fn whole_if_divisible(x: Fraction, top: Int, bottom: Int) {
   }
 }
 
+pub proof fn denominator_divides(x: Fraction, top: Int, bottom: Int) {
+  require bottom > 0, x.equals(top, bottom)
+  claim bottom % x.bottom() == 0
+
+  euclid.same_lowest_terms(x.top().abs(), x.bottom(), top.abs(), bottom)
+  euclid.divides_both(top.abs(), bottom)
+  division_is_unique(bottom, x.bottom(), gcd(top.abs(), bottom), 0)
+}
+
 pub proof fn cancel(a: Int, b: Int, factor: Int) {
   require factor > 0, a * factor == b * factor
   claim a == b

@@ -164,7 +164,14 @@ internal fn Unit.count_in(self, base_amount: Fraction) -> Fraction fails Overflo
 
 // Writes a number with this unit's symbol. A plain number needs none.
 internal fn Unit.label(self, number: Str, gap: Str) -> Text {
+  claim result == number.bytes + @suffix(gap)
+
   if @symbol == "1" or @symbol.is_empty() { number } else { "{number}{gap}{@symbol}" }
+}
+
+// What follows a number of this unit.
+pub spec fn Unit.suffix(self, gap: [u8]) -> [u8] {
+  if @symbol == "1" or @symbol == "" { "" } else { gap + @symbol.bytes }
 }
 
 const operators = "/·^²³"

@@ -48,6 +48,33 @@ test "the step decides the number of places" {
   expect show(Format([meter], Style { step: Fraction(1, 3) }), "12.3", meter) == "12 1/3 m"
 }
 
+test "the text agrees with a clock that's wound a tenth of a second at a time" {
+  (show_zeros, sign) = (each(false, true), each(1, -1))
+  format = Format([hour, minute, second], Style { step: Fraction(1, 10), show_zeros })
+  var hours = 0, minutes = 58, tenths = 0
+  for total in 34_800..37_300 {
+    var pieces = List<Text>()
+    if hours > 0 or show_zeros { pieces.push("{hours} h") }
+    if minutes > 0 or show_zeros { pieces.push("{minutes} min") }
+    if tenths > 0 or show_zeros { pieces.push("{tenths / 10}.{tenths % 10} s") }
+    expected = "{if sign < 0 { "-" } else { "" }}{pieces.join(" ")}"
+
+    // Half a step short, so that every carry comes from the rounding.
+    expect format.text(Quantity(Fraction(sign * (total * 10 - 5), 100), second)) == expected
+
+    tenths += 1
+    if tenths == 600 {
+      tenths = 0
+      minutes += 1
+    }
+
+    if minutes == 60 {
+      minutes = 0
+      hours += 1
+    }
+  }
+}
+
 test "a plain number has no symbol" {
   expect show(Format([Unit.one()]), "7", Unit.one()) == "7"
   expect show(Format([Unit.one().derive("dozen", Fraction(12)), Unit.one()]), "27", Unit.one())
