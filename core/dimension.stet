@@ -50,7 +50,12 @@ pub fn Dimension.base(name: Str, symbol: Str) -> Dimension {
 
 pub fn Dimension.exponent(self, base: BaseDimension) -> Int { @exponents.get(base) else 0 }
 
-pub fn Dimension.is_scalar(self) -> Bool { @exponents.is_empty() }
+pub fn Dimension.is_scalar(self) -> Bool {
+  claim result == every base: BaseDimension { @exponent(base) == 0 }
+
+  prove every base, _ in @exponents { @exponent(base) != 0 }
+  @exponents.is_empty()
+}
 
 pub fn Dimension.mul(self, other: Dimension) -> Dimension fails Overflow {
   claim succeeds == @product_fits(other, 1)
@@ -110,6 +115,14 @@ fn Dimension.spell(self, word_for: fn(BaseDimension) -> Text) -> Text {
     [only] => "{top}/{only}"
     else => "{top}/({below.join("·")})"
   }
+}
+
+// Ties `==`, which decides what may be added, to the exponents that the other claims describe.
+pub proof fn equal_by_exponents(a: Dimension, b: Dimension) {
+  claim (a == b) == every base: BaseDimension { a.exponent(base) == b.exponent(base) }
+
+  prove every base, _ in a.exponents { a.exponent(base) != 0 }
+  prove every base, _ in b.exponents { b.exponent(base) != 0 }
 }
 
 // Whether this is one base dimension, to the power 1.

@@ -99,6 +99,19 @@ test "a long numeral is read if its value fits, and is refused quickly if not" {
   }
 }
 
+test "a number in a ratio can have 4096 digits, and no more" {
+  most = "7".repeat(4096)
+  expect Fraction.parse("{most}/{most}") == Fraction(1)
+  expect Fraction.parse("-1 00{most}/00{most}") == Fraction(-2)
+  expect Fraction.parse("7{most}/7{most}") fails Overflow {}
+}
+
+test "the decimal with the most digits is read" {
+  longest = Fraction.from_big(power_of_two(4096).sub_int(1), power_of_two(4095))
+  digits = "{longest.numerator.mul(Integer.from_int(5).pow(4095))}"
+  expect digits.size == 4096 and Fraction.parse("{digits}e-4095") == longest
+}
+
 test "a fraction reads back from its text" (top: Integer, bottom: Integer) {
   number = Fraction.from_big(top, bottom) catch _ { return }
   expect Fraction.parse("{number}") == number

@@ -31,7 +31,9 @@ END
 
 # This one shows that the others are refused for their own expression.
 build_with 'room.add(rise)'
-for misuse in 'room.add(room)' 'rise.add(room)' 'rise.sub(room)' 'rise.mul(room)' 'room.compare(rise)'; do
+for misuse in 'room.add(room)' 'rise.add(room)' 'rise.sub(room)' 'rise.mul(room)' \
+  'room.compare(rise)' 'room.sub(rise)' 'room.scale(Fraction(2))' 'room.neg()' \
+  'quantities.Format([kelvin]).text(room)' 'quantities.Format([kelvin]).reading_text(rise)'; do
   if build_with "$misuse"; then
     echo "$misuse was accepted"
     exit 1
