@@ -5,6 +5,8 @@
   reading and a difference have different types. Dimensions are checked as the program runs.
 - SPEC.md doesn't say what a mixed-unit display does with units that share no rounding step, such as
   feet and whole centimeters. They're refused, since showing them would round a second time.
+- SPEC.md doesn't say whether an overflow may be reported for an answer that would fit. Here that
+  happens only in rule 7's three cases, which keep the numbers that a call works on bounded.
 
 ## Rules that must always hold
 1. I can never add, subtract, compare or convert things of different dimensions.
@@ -14,6 +16,10 @@
 4. Converting through any chain of units gives exactly what converting directly does.
 5. An answer is exact, or I'm told that it overflowed. Nothing is rounded unless I ask to show it.
 6. A display is rounded once, as a whole, and carries. I never see 5 ft 12 in.
+7. I'm told of an overflow only if the answer is over the limit, as it would be kept: in base units,
+   or as a display's rounded parts. There are three exceptions: a mean whose running total has a
+   denominator over the limit, making a format whose step in base units or number of steps in a
+   larger unit is over it, and parsing "a/b" or "a b/c" with a number of more than 4,096 digits.
 
 ## Other rules
 - A base dimension is identified by its name and its base unit's symbol together. So "length" in m
@@ -23,11 +29,13 @@
 - A prefix keeps its unit's zero. A product, quotient or power of units has the base units' zero.
 - A reading has no lowest value, so one below absolute zero is accepted.
 - A float is taken as the decimal that it prints as, so 0.1 is 1/10.
-- In "a/b" or "a b/c", a number of more than 4,096 digits overflows even if it would cancel.
+- A mean's running total is in the list's order, so the order can decide whether it overflows. A
+  reading of another dimension is reported as that, wherever it is and whatever else overflows.
 - A dimension's exponents are Ints, and overflow beyond that. Anything to the power 0 is 1.
 - In a display, one minus sign covers every part, and an amount that rounds to nothing is shown as 0
   of the last unit.
 - A decimal has as many places as the step. A step with no exact decimal, such as 1/3, is always
   shown as a fraction.
+- A unit whose symbol is "1" or empty is shown as a bare number.
 - A reading can only be shown in units that share a zero.
 - Printed without a format, a quantity or a reading is exact and in base units.

@@ -61,17 +61,47 @@ demo/ has a recipe scaler and a sensor logger. Run one with `stet run demo/recip
 - **Failures** are `Incompatible`, `Overflow`, `DivisionByZero`, `NotANumber`, `FactorNotPositive`
   and `FormatError`. `Fraction(n, 0)` panics as `n / 0` does, so use `div` for a divisor from outside.
 
+## When you get an `Overflow`
+A call overflows when its exact answer is over the limit. The answer is what would be kept: an
+amount in base units, a unit's factor and zero, a dimension's exponents (which are Ints), or each
+rounded part of a display. So 1e1232 m can be shown to two places, but a third of 1e1233 m can't,
+since 333…3.33 has too large a numerator.
+
+Only three calls can overflow when their answer would fit:
+- `Reading.mean`, if the sum of the first few readings has a denominator over the limit. A large sum
+  does no harm.
+- `Format(units, style)`, if one step in base units is over the limit, or the number of steps in a
+  unit before the last is.
+- `Fraction.parse`, if a number in "a/b" or "a b/c" has more than 4,096 digits, not counting
+  leading zeros.
+
 ## What's proved
-- Adding, subtracting, comparing, converting or splitting into parts fails with `Incompatible`
-  exactly when the dimensions differ.
-- Sums, differences, products, quotients and conversions are exact, and have the right dimension.
-  A fraction's `add`, `sub`, `mul` and `div` overflow only if the answer itself is over the limit.
+- Adding, subtracting, comparing, converting, averaging or showing fails with `Incompatible` exactly
+  when the dimensions differ, and they differ exactly when one of their exponents does.
+- Sums, differences, products, quotients, powers, means and conversions are exact, and have the
+  right dimension.
+- A base unit has factor 1 and zero 0. A derived or prefixed unit has exactly the factor and zero that
+  its declaration gives. A product, quotient or power of units has an exact factor, and zero 0.
+- `Overflow` is reported only as the section above says, apart from parsing, which isn't proved.
+- Quantities and readings compare by their amounts in base units. Two that were made in the same
+  unit compare as their numbers do.
 - If two readings have a difference, adding it back always succeeds and restores the reading.
 - Converting a quantity or a reading through any chain of units gives what converting directly
-  does, and the chain's factors multiply to the direct one, whenever no step is refused.
+  does, and the chain's factors multiply to the direct one, whenever no step is refused. A step can
+  overflow where the direct conversion wouldn't.
+- A format is accepted exactly when it has units of one dimension in descending order, its step is
+  positive, each larger unit is a whole number of steps, and those sizes are within the limit. It
+  shows a reading only if all of its units share a zero.
 - A format's parts add up to the amount after one rounding. No part is as large as one of the unit
   before it, and zero is never negative.
+- A format's text is those parts: the sign, and then each part's exact number and symbol, in order.
+  Only zeros are left out, as the style says. So it never reads 5 ft 12 in.
 
-Only tested: turning parts into text, parsing, floats, the amounts of powers, prefixes, means, the
-order that `compare` gives quantities and readings, symbols, which formats are refused, and that
-conversions and formats don't report an overflow needlessly.
+The proofs take the claims of Stet's `big` and standard libraries as given, and are about calls that
+return. A few internal assumptions, such as that a gcd is positive, are checked at run time, as is
+the denominator in `Fraction(n, d)`. The compiler keeps readings and differences apart, and
+test/from_a_program.sh checks that it refuses to mix them.
+
+Only tested: parsing, floats, whether the last part is written as a decimal or a fraction and to how
+many places, the symbols of derived, prefixed and compound units, which `FormatError` a bad format
+gets, what a failure holds, and how values print without a format.

@@ -10,6 +10,7 @@ import ./gcd as euclid { gcd }
 pub const max_bits = 4096
 
 // An exact answer needed more than `max_bits`, or a dimension's exponent didn't fit in an Int.
+// README.md lists the three calls that also limit a number on the way to their answer.
 pub data Overflow {}
 
 Overflow is Shown {

@@ -78,7 +78,8 @@ pub fn Reading.compare(self, other: Reading) -> Int fails Incompatible {
   @base_amount.compare(other.base_amount)
 }
 
-// Returns the average, which is the same on any scale, or none if there are no readings.
+// Returns the average, which is the same on any scale, or none if there are no readings. Besides
+// the answer, the denominator of each running total has to be within the limit.
 pub fn Reading.mean(readings: [Reading]) -> Reading? fails Incompatible | Overflow {
   spec sum = sum_of(readings, readings.size)
 
