@@ -130,6 +130,8 @@ proof fn keeps_order(
 
   after = a.top() * b.bottom() - b.top() * a.bottom()
   before = x.top() * y.bottom() - y.top() * x.bottom()
+
+  // Over a common denominator the shift cancels, so `after` is a positive multiple of `before`.
   multiply_both_sides(
     a.top() * (x.bottom() * divisor),
     (x.top() * scale + shift * x.bottom()) * a.bottom(),

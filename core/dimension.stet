@@ -53,7 +53,6 @@ pub fn Dimension.exponent(self, base: BaseDimension) -> Int { @exponents.get(bas
 pub fn Dimension.is_scalar(self) -> Bool {
   claim result == every base: BaseDimension { @exponent(base) == 0 }
 
-  prove every base, _ in @exponents { @exponent(base) != 0 }
   @exponents.is_empty()
 }
 
@@ -120,9 +119,6 @@ fn Dimension.spell(self, word_for: fn(BaseDimension) -> Text) -> Text {
 // Ties `==`, which decides what may be added, to the exponents that the other claims describe.
 pub proof fn equal_by_exponents(a: Dimension, b: Dimension) {
   claim (a == b) == every base: BaseDimension { a.exponent(base) == b.exponent(base) }
-
-  prove every base, _ in a.exponents { a.exponent(base) != 0 }
-  prove every base, _ in b.exponents { b.exponent(base) != 0 }
 }
 
 // Whether this is one base dimension, to the power 1.

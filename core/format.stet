@@ -89,9 +89,6 @@ pub fn Format.new(units: [Unit], style: Style = Style {}) -> Format
   var sizes = List<Nat>()
   for at in 0..units.size - 1 {
     invariant sizes.size == at and every i, size in sizes { is_size_of(units[i], size, step_size) }
-    invariant every i in 0..at {
-      is_whole_steps(units[i], style.step, last) and size_fits(units[i], style.step, last)
-    }
 
     proof counts_steps(units[at], style.step, last, step_size)
     sizes.push(steps_in(units[at], step_size))
@@ -179,7 +176,6 @@ fn Format.split(self, top: Integer, bottom: Integer) -> Parts fails Overflow {
   amounts.push(@style.step.times(carried.rest))
   parts = Parts { is_negative: steps.sign() < 0, amounts }
 
-  prove @are_counts(parts, carried)
   prove every i in 1..@units.size { is_less(parts.amounts[i], @units[i], @units[i - 1]) } by {
     part_is_less(self, parts, carried, i)
   }

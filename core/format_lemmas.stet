@@ -22,11 +22,6 @@ proof fn counts_steps(unit: Unit, step: Fraction, last: Unit, step_size: Fractio
 proof fn stays_whole(a: Int, b: Int, c: Int, d: Int) {
   require a >= 0, b > 0, c >= 0, d > 0, a * d == c * b
   claim if a % b == 0 { c % d == 0 }
-
-  if a % b == 0 {
-    fraction.cancel(c, a / b * d, b)
-    division_is_unique(c, d, a / b, 0)
-  }
 }
 
 // A count of steps that has been carried gives parts that are each below the previous unit.
@@ -131,7 +126,6 @@ proof fn padded_digits(number: Nat, places: Int, padded: [u8]) {
 
   digit_count(n, places)
   one_byte_each(signed_decimal(n))
-  decimal_back(n)
   leading_zeros(places - signed_decimal(n).size, signed_decimal(n))
 }
 
@@ -160,6 +154,5 @@ proof fn leading_zeros(count: Int, digits: [u8]) {
     leading_zeros(count, digits[..digits.size - 1])
   } else if count > 0 {
     leading_zeros(count - 1, digits)
-    prove repeated_byte('0', count)[..count - 1] == repeated_byte('0', count - 1)
   }
 }

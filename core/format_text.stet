@@ -39,18 +39,12 @@ fn Format.write(self, parts: Parts) -> Text {
 
     is_last = i == parts.amounts.size - 1
     if amount.sign() == 0 and not @style.show_zeros and not (is_last and pieces.is_empty()) {
-      prove not @is_shown(parts, i)
       continue
     }
 
     number = if is_last { @style.last_number(amount) } else { "{amount}" }
     prove is_numeral(number, amount)
-    piece = @units[i].label(number, @style.gap)
-    prove is_piece(piece, amount, @units[i].suffix(@style.gap))
-    prove @is_shown(parts, i)
-    spec before = pieces
-    pieces.push(piece)
-    prove pieces[..pieces.size - 1] == before
+    pieces.push(@units[i].label(number, @style.gap))
   }
 
   "{if parts.is_negative { "-" } else { "" }}{pieces.join(@style.separator)}"

@@ -328,12 +328,7 @@ pub proof fn whole_if_divisible(x: Fraction, top: Int, bottom: Int) {
   require bottom > 0, top >= 0, x.equals(top, bottom)
   claim (x.bottom() == 1) == (top % bottom == 0)
 
-  if top % bottom == 0 {
-    cancel(x.top(), top / bottom * x.bottom(), bottom)
-    in_lowest_terms(x, top / bottom, 1)
-  } else if x.bottom() == 1 {
-    division_is_unique(top, bottom, x.top(), 0)
-  }
+  if top % bottom == 0 { cancel(x.top(), top / bottom * x.bottom(), bottom) }
 }
 
 pub proof fn denominator_divides(x: Fraction, top: Int, bottom: Int) {
@@ -342,7 +337,6 @@ pub proof fn denominator_divides(x: Fraction, top: Int, bottom: Int) {
 
   euclid.same_lowest_terms(x.top().abs(), x.bottom(), top.abs(), bottom)
   euclid.divides_both(top.abs(), bottom)
-  division_is_unique(bottom, x.bottom(), gcd(top.abs(), bottom), 0)
 }
 
 pub proof fn cancel(a: Int, b: Int, factor: Int) {

@@ -98,20 +98,13 @@ pub proof fn same_lowest_terms(a: Int, b: Int, c: Int, d: Int) {
   lowest_terms_are_unique(a / gcd(a, b), b / gcd(a, b), c / gcd(c, d), d / gcd(c, d))
 }
 
-pub proof fn commutes(a: Int, b: Int) {
-  require a >= 0, b >= 0
-  claim gcd(a, b) == gcd(b, a)
-}
-
 // If a/b is in lowest terms, so are its powers.
 pub proof fn powers_are_coprime(a: Int, b: Int, n: Int) {
   require a >= 0, b > 0, gcd(a, b) == 1
   claim a.power(n) >= 0 and gcd(a.power(n), b.power(n)) == 1
 
   power_is_coprime(a, b, n)
-  commutes(a.power(n), b)
   power_is_coprime(b, a.power(n), n)
-  commutes(a.power(n), b.power(n))
 }
 
 proof fn power_is_coprime(a: Int, b: Int, n: Int) {
@@ -136,8 +129,6 @@ proof fn product_is_coprime(a: Int, b: Int, c: Int) {
     (x, y) = (a * b / common, c / common)
     scales(a, c, b)
     scales(x, y * b, common)
-    prove b == gcd(x, y * b) * common
     scales(gcd(x, y * b), y, common)
-    prove gcd(gcd(x, y * b), y) * common == 1
   }
 }

@@ -29,7 +29,6 @@ fn Fraction.raised(self, exponent: Int) -> Fraction fails Overflow {
   spec var product_count = 0
   while remaining != 0 {
     invariant base.is_raised(self, base_count) and product.is_raised(self, product_count)
-    invariant base_count > 0 and product_count >= 0
     invariant product_count + base_count * remaining.abs() == exponent.abs()
     decreases remaining.abs()
 
@@ -108,8 +107,6 @@ proof fn raised_multiply(base: Fraction, x: Fraction, m: Int, y: Fraction, n: In
 
 proof fn reciprocal_fits(x: Fraction) {
   claim if x.top() != 0 { fits(x.bottom(), x.top()) }
-
-  euclid.commutes(x.top().abs(), x.bottom())
 }
 
 proof fn reciprocal_raised(x: Fraction, reciprocal: Fraction, n: Int) {
@@ -120,11 +117,9 @@ proof fn reciprocal_raised(x: Fraction, reciprocal: Fraction, n: Int) {
   }
 
   sign = x.top().sign()
-  euclid.commutes(x.top().abs(), x.bottom())
   in_lowest_terms(reciprocal, sign * x.bottom(), x.top().abs())
   raised_is_reduced(reciprocal, n)
   power_of_abs(x.top(), n)
-  power_of_abs(reciprocal.top(), n)
   power_of_product(reciprocal.top(), x.top(), n)
   power_of_product(x.bottom(), reciprocal.bottom(), n)
 }
@@ -141,7 +136,6 @@ proof fn power_grows_in_bits(a: Int, few: Int, many: Int) {
   claim big.bit_size(a.power(few).abs()) <= big.bit_size(a.power(many).abs())
 
   power_of_abs(a, few)
-  power_of_abs(a, many)
   if a != 0 { power_grows_with_exponent(a.abs(), few, many) }
   big.bit_size_is_monotonic(a.power(few).abs(), a.power(many).abs())
 }

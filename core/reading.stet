@@ -98,6 +98,7 @@ pub fn Reading.mean(readings: [Reading]) -> Reading? fails Incompatible | Overfl
 
   var total = Total.zero()
   for at, reading in readings {
+    // The total is the exact sum so far, in other terms.
     invariant total.ratio().equals(sum_of(readings, at))
     invariant every count in 1..=at { sum_of(readings, count).denominator_fits() }
 

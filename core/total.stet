@@ -67,7 +67,6 @@ pub proof fn adds_alike(a: Ratio, b: Ratio, term: Fraction) {
   }
 
   (x, y) = (a.plus(term), b.plus(term))
-  prove x.equals(y)
   euclid.same_lowest_terms(x.top.abs(), x.bottom, y.top.abs(), y.bottom)
 }
 
@@ -77,12 +76,6 @@ pub proof fn divides_alike(a: Ratio, b: Ratio, count: Int) {
   claim fits(a.top, a.bottom * count) == fits(b.top, b.bottom * count)
   claim every mean: Fraction {
     if mean.equals(a.top, a.bottom * count) { mean.equals(b.top, b.bottom * count) }
-  } by {
-    equals_chain(
-      mean.ratio(),
-      Ratio { ..a, bottom: a.bottom * count },
-      Ratio { ..b, bottom: b.bottom * count },
-    )
   }
 
   fits_by_value(a.top, a.bottom * count, b.top, b.bottom * count)
@@ -91,6 +84,4 @@ pub proof fn divides_alike(a: Ratio, b: Ratio, count: Int) {
 proof fn equals_chain(a: Ratio, b: Ratio, c: Ratio) {
   require b.bottom > 0, a.equals(b), b.equals(c)
   claim a.equals(c)
-
-  cancel(a.top * c.bottom, c.top * a.bottom, b.bottom)
 }
