@@ -1,5 +1,5 @@
 // How units are declared, and the units that the other tests share.
-import quantities { FactorNotPositive, Fraction, Incompatible, Overflow, Prefix, Unit }
+import quantities { FactorNotPositive, Fraction, Incompatible, Overflow, Prefix, Quantity, Unit }
 
 pub const kilo = Prefix { symbol: "k", factor: Fraction(1000) }
 pub const milli = Prefix { symbol: "m", factor: Fraction(1, 1000) }
@@ -68,4 +68,23 @@ test "a compound symbol can be read only one way" {
   expect "{joule.div(kilogram.mul(kelvin))}" == "J/(kg·K)" and "{speed.pow(-2)}" == "(m/s)^-2"
   expect "{meter.pow(2).prefixed(kilo)}" == "k(m^2)" and "{meter.prefixed(kilo).pow(2)}" == "km^2"
   expect "{Unit.one().div(second)}" == "1/s"
+}
+
+test "a declared symbol stays in one piece, however it's spelled" {
+  expect "{second.pow(-1).named("s⁻¹").prefixed(kilo)}" == "k(s⁻¹)"
+  expect "{meter.pow(3).named("m3").prefixed(kilo)}" == "k(m3)"
+  expect "{joule.div(kilogram.mul(kelvin).named("kg K"))}" == "J/(kg K)"
+  expect "{meter.mul(second).named("m*s").pow(2)}" == "(m*s)^2"
+}
+
+test "a base unit's symbol stays in one piece when a quantity is printed" {
+  speed = Unit.base("speed", "m/s")
+  expect "{Quantity(Fraction(5), speed)}" == "5 m/s"
+  expect "{Quantity(Fraction(5), speed.pow(2))}" == "5 (m/s)^2"
+  expect "{Quantity(Fraction(5), meter.div(speed))}" == "5 m/(m/s)"
+}
+
+test "an empty symbol leaves no operator dangling" {
+  count = Unit.base("count", "")
+  expect "{count.pow(-1)}" == "1^-1" and "{meter.div(count)}" == "m/1"
 }
