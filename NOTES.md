@@ -37,5 +37,7 @@
 - A decimal has as many places as the step. A step with no exact decimal, such as 1/3, is always
   shown as a fraction.
 - A unit whose symbol is "1" or empty is shown as a bare number.
+- In a compound symbol, a part that could be misread is put in parentheses, as in "k(m3)" or
+  "J/(kg K)". An empty symbol is written as 1 there, as in "m/1".
 - A reading can only be shown in units that share a zero.
 - Printed without a format, a quantity or a reading is exact and in base units.

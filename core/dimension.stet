@@ -1,5 +1,6 @@
 // Dimensions, which are products of powers of the base dimensions that a user declares.
 import ./fraction { Overflow }
+import ./symbols
 
 // Amounts are kept in their base unit, so that unit is part of a base dimension's identity.
 // Otherwise a length based on meters would silently add to one based on feet.
@@ -104,16 +105,12 @@ fn Dimension.spell(self, word_for: fn(BaseDimension) -> Text) -> Text {
   for entry in @exponents.entry_list().sorted_by(entry => (entry.key.name, entry.key.symbol)) {
     word = word_for(entry.key)
     size = i128(entry.value).abs()
-    term = if size == 1 { word } else { "{word}^{size}" }
+    term = if size == 1 { word } else { symbols.power(word, size) }
     if entry.value > 0 { above.push(term) } else { below.push(term) }
   }
 
-  top = if above.is_empty() { "1" } else { above.join("·") }
-  match below {
-    [] => top
-    [only] => "{top}/{only}"
-    else => "{top}/({below.join("·")})"
-  }
+  top = symbols.product(above)
+  if below.is_empty() { top } else { symbols.quotient(top, symbols.product(below)) }
 }
 
 // Ties `==`, which decides what may be added, to the exponents that the other claims describe.

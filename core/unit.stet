@@ -5,6 +5,7 @@ import ./fraction {
   DivisionByZero, Fraction, Overflow, multiply_add_fits, power_fits, product_fits, quotient_fits,
   same_value, value_fits,
 }
+import ./symbols
 
 // A reading of x in this unit is x * factor + zero in base units, and a difference is x * factor.
 pub type Unit {
@@ -82,7 +83,7 @@ pub fn Unit.prefixed(self, prefix: Prefix) -> Unit fails FactorNotPositive | Ove
 
   spec (top, bottom) = (@zero.top() * @factor.bottom(), @zero.bottom() * @factor.bottom())
   proof value_fits(@zero, top, bottom)
-  unit = @derive("{prefix.symbol}{grouped(@symbol, operators)}", prefix.factor)
+  unit = @derive(symbols.prefixed(prefix.symbol, @symbol), prefix.factor)
   proof same_value(unit.zero, @zero, top, bottom)
   unit
 }
@@ -106,7 +107,7 @@ pub fn Unit.mul(self, other: Unit) -> Unit fails Overflow {
   }
 
   Unit {
-    symbol: "{grouped(@symbol, "/")}·{grouped(other.symbol, "/")}",
+    symbol: symbols.product([@symbol, other.symbol]),
     dimension: @dimension.mul(other.dimension),
     factor: @factor.mul(other.factor),
     zero: Fraction(0),
@@ -122,7 +123,7 @@ pub fn Unit.div(self, other: Unit) -> Unit fails Overflow {
   }
 
   Unit {
-    symbol: "{grouped(@symbol, "/")}/{grouped(other.symbol, "/·")}",
+    symbol: symbols.quotient(@symbol, other.symbol),
     dimension: @dimension.div(other.dimension),
     factor: other.count_in(@factor),
     zero: Fraction(0),
@@ -137,7 +138,7 @@ pub fn Unit.pow(self, exponent: Int) -> Unit fails Overflow {
   }
 
   Unit {
-    symbol: "{grouped(@symbol, operators)}^{exponent}",
+    symbol: symbols.power(@symbol, exponent),
     dimension: @dimension.pow(exponent),
     factor: @factor.pow(exponent) catch DivisionByZero(_) { panic("a factor is positive") },
     zero: Fraction(0),
@@ -166,21 +167,10 @@ internal fn Unit.count_in(self, base_amount: Fraction) -> Fraction fails Overflo
 internal fn Unit.label(self, number: Str, gap: Str) -> Text {
   claim result == number.bytes + @suffix(gap)
 
-  if @symbol == "1" or @symbol.is_empty() { number } else { "{number}{gap}{@symbol}" }
+  if symbols.is_bare(@symbol) { number } else { "{number}{gap}{@symbol}" }
 }
 
 // What follows a number of this unit.
 pub spec fn Unit.suffix(self, gap: [u8]) -> [u8] {
   if @symbol == "1" or @symbol == "" { "" } else { gap + @symbol.bytes }
-}
-
-const operators = "/·^²³"
-
-// Adds parentheses if a symbol has any of these characters. A thousand m^2 is k(m^2), not km^2.
-fn grouped(symbol: Str, characters: Str) -> Text {
-  if characters.chars.any(character => symbol.contains("{character}")) {
-    "({symbol})"
-  } else {
-    symbol
-  }
 }

@@ -88,3 +88,10 @@ test "an empty symbol leaves no operator dangling" {
   count = Unit.base("count", "")
   expect "{count.pow(-1)}" == "1^-1" and "{meter.div(count)}" == "m/1"
 }
+
+test "a word needs no parentheses, in any script" {
+  symbol = each("Ω", "µm", "米", "°C", "%", "€", "\"", "tCO₂")
+  unit = meter.named(symbol)
+  expect "{unit.prefixed(kilo).pow(2)}" == "k{symbol}^2"
+  expect "{unit.mul(unit.pow(-1)).div(unit)}" == "{symbol}·{symbol}^-1/{symbol}"
+}
