@@ -81,6 +81,20 @@ test "a plain number has no symbol" {
     == "2 dozen 3"
 }
 
+test "a symbol that starts with a digit doesn't run into its number" {
+  per_second = Unit.one().div(second)
+  expect show(Format([per_second], Style { gap: "" }), "5", per_second) == "5(1/s)"
+
+  cup = Unit.base("volume", "cup")
+  scoop = cup.derive("1/4 cup", Fraction(1, 4))
+  expect show(Format([scoop]), "3", scoop) == "3 (1/4 cup)"
+}
+
+test "nor does a base unit's, when a quantity is printed without a format" {
+  expect "{Quantity(Fraction(3), Unit.base("time", "1/60 s"))}" == "3 (1/60 s)"
+  expect "{Quantity(Fraction(3), Unit.base("count", each("1", "")))}" == "3"
+}
+
 test "a reading and a rise are shown differently" {
   format = Format([fahrenheit], Style { step: Fraction(1, 10) })
   expect format.reading_text(Reading(Fraction(20), celsius)) == "68.0 °F"
