@@ -172,5 +172,8 @@ internal fn Unit.label(self, number: Str, gap: Str) -> Text {
 
 // What follows a number of this unit.
 pub spec fn Unit.suffix(self, gap: [u8]) -> [u8] {
+  // What comes after the gap can't be taken for more of the number.
+  claim if result.size > gap.size { result[gap.size] is not '0'..='9' | '.' }
+
   if @symbol == "1" or @symbol == "" { "" } else { gap + @symbol.bytes }
 }

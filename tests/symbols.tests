@@ -1,7 +1,7 @@
 // A symbol has to mean its unit to someone who reads it. Here each letter stands for a prime, so
 // the right value of any symbol is known, and a reader that shares no code with the package works
 // out the value of the symbol that was written.
-import quantities { Dimension, Fraction, Prefix, Unit }
+import quantities { Dimension, Format, Fraction, Notation, Prefix, Quantity, Reading, Style, Unit }
 
 const letters = Map<Char, Int>.of_pairs([('m', 2), ('s', 3), ('Ω', 5), ('k', 7)])
 const superscripts = "⁰¹²³⁴⁵⁶⁷⁸⁹".char_list()
@@ -135,5 +135,27 @@ test "a dimension's name and symbol read as that dimension" (bases: [(u8, Expone
     value = value.mul(meaning(pick(choice)).pow(exponent))
     expect value_of(dimension.base_symbol()) == value
     expect dimension.is_scalar() or value_of("{dimension}") == value
+  }
+}
+
+// Returns the longest number that the text starts with.
+fn leading_number(text: Str) -> Fraction? {
+  for size in reverse 1..=text.size {
+    return Fraction.parse(text.first_bytes(size)) catch _ { continue }
+  }
+
+  none
+}
+
+test "the number that a reader sees is the amount, whatever symbol follows it" {
+  base = Unit.base("anything", each(declared + [".5 m"]))
+  amount = Fraction(each(0, 3, 8, -21), 4)
+  style = Style { step: Fraction(1, 4), notation: each(Notation.all), gap: each("", " ") }
+  for unit in [base, base.pow(2), Unit.one().div(base)] {
+    (quantity, reading) = (Quantity(amount, unit), Reading(amount, unit))
+    expect leading_number(Format([unit], style).text(quantity)) == amount
+    expect leading_number(Format([unit], style).reading_text(reading)) == amount
+    expect leading_number("{quantity}") == amount
+    expect leading_number("{reading}".trim_prefix("a reading of ")) == amount
   }
 }
