@@ -36,7 +36,8 @@
   of the last unit.
 - A decimal has as many places as the step. A step with no exact decimal, such as 1/3, is always
   shown as a fraction.
-- A unit whose symbol is "1" or empty is shown as a bare number.
+- A unit whose symbol is "1" or empty is shown as a bare number. Any other symbol that starts with
+  a digit or a point is put in parentheses after a number, as in "5 (1/s)" or "3 (1/4 cup)".
 - In a compound symbol, a part that could be misread is put in parentheses, as in "k(m3)" or
   "J/(kg K)". An empty symbol is written as 1 there, as in "m/1".
 - A reading can only be shown in units that share a zero.

@@ -11,6 +11,7 @@ import ./fraction {
 }
 import ./quantity { Quantity }
 import ./reading { Reading }
+import ./symbols { label, suffix }
 import ./unit { Unit }
 
 pub data Style {

@@ -23,7 +23,7 @@ spec fn Format.are_pieces(self, parts: Parts, pieces: [Text], count: Int) -> Boo
   at = count - 1
   if not @is_shown(parts, at) { return @are_pieces(parts, pieces, at) }
   pieces.size > 0
-    and is_piece(pieces[pieces.size - 1], parts.amounts[at], @units[at].suffix(@style.gap))
+    and is_piece(pieces[pieces.size - 1], parts.amounts[at], suffix(@style.gap, @units[at].symbol))
     and @are_pieces(parts, pieces[..pieces.size - 1], at)
 }
 
@@ -35,10 +35,10 @@ spec fn Format.is_shown(self, parts: Parts, at: Int) -> Bool {
       or (at == parts.amounts.size - 1 and every amount in parts.amounts { amount.top() == 0 }))
 }
 
-spec fn is_piece(piece: [u8], amount: Fraction, suffix: [u8]) -> Bool {
+spec fn is_piece(piece: [u8], amount: Fraction, ending: [u8]) -> Bool {
   opaque
   any number: Text {
-    is_numeral(number, amount) and piece == number.bytes + suffix
+    is_numeral(number, amount) and piece == number.bytes + ending
   }
 }
 

@@ -44,7 +44,7 @@ fn Format.write(self, parts: Parts) -> Text {
 
     number = if is_last { @style.last_number(amount) } else { "{amount}" }
     prove is_numeral(number, amount)
-    pieces.push(@units[i].label(number, @style.gap))
+    pieces.push(label(number, @style.gap, @units[i].symbol))
   }
 
   "{if parts.is_negative { "-" } else { "" }}{pieces.join(@style.separator)}"

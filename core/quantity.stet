@@ -5,6 +5,7 @@ import ./fraction {
   DivisionByZero, Fraction, Overflow, difference_fits, order, power_fits, product_fits,
   quotient_fits, sum_fits,
 }
+import ./symbols { label }
 import ./unit { Unit }
 
 // The amount is kept in base units, so 1 ft == 12 in.
@@ -12,13 +13,7 @@ pub data Quantity { base_amount: Fraction, dimension: Dimension }
 
 // Prints exactly, in base units, as in "381/1250 m".
 Quantity is Shown {
-  fn text(self) -> Text {
-    if @dimension.is_scalar() {
-      "{@base_amount}"
-    } else {
-      "{@base_amount} {@dimension.base_symbol()}"
-    }
-  }
+  fn text(self) -> Text { label("{@base_amount}", " ", @dimension.base_symbol()) }
 }
 
 pub fn Quantity.new(amount: Fraction, unit: Unit) -> Quantity fails Overflow {

@@ -1,9 +1,23 @@
-// Joins symbols into compound ones. A user can declare any symbol, such as "m/s", "N m" or "s⁻¹",
-// so each is put in parentheses wherever its neighbors could otherwise take it apart.
+// Joins symbols to each other, and to numbers. A user can declare any symbol, such as "m/s", "N m"
+// or "1/4 cup", so each is put in parentheses wherever it could otherwise be misread.
 import unicode
 
-// Whether the symbol stands for a plain number.
-pub fn is_bare(symbol: Str) -> Bool { symbol == "1" or symbol.is_empty() }
+// Writes a number with its symbol. A plain number needs none, and 3 of "1/4 cup" isn't 3 1/4 cup.
+pub fn label(number: Str, gap: Str, symbol: Str) -> Text {
+  claim result == number.bytes + suffix(gap, symbol)
+
+  if is_bare(symbol) { return number }
+  if symbol[0] is '0'..='9' | '.' { "{number}{gap}({symbol})" } else { "{number}{gap}{symbol}" }
+}
+
+// What follows a number of this symbol.
+pub spec fn suffix(gap: [u8], symbol: [u8]) -> [u8] {
+  // What comes after the gap can't be taken for more of the number.
+  claim if result.size > gap.size { result[gap.size] is not '0'..='9' | '.' }
+
+  if symbol == "1" or symbol == "" { return "" }
+  if symbol[0] is '0'..='9' | '.' { gap + "(" + symbol + ")" } else { gap + symbol }
+}
 
 // A thousand m^2 is k(m^2), and not km^2.
 pub fn prefixed(prefix: Str, symbol: Str) -> Text { "{prefix}{grouped(symbol, :word)}" }
@@ -21,6 +35,9 @@ pub fn product(factors: [Text]) -> Text {
 pub fn quotient(above: Str, below: Str) -> Text {
   "{operand(above, :product)}/{operand(below, :power)}"
 }
+
+// Whether the symbol stands for a plain number.
+fn is_bare(symbol: Str) -> Bool { symbol == "1" or symbol.is_empty() }
 
 // What a symbol may be read as, from the most tightly bound to the least.
 type Form = word | power | product | anything

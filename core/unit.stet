@@ -162,18 +162,3 @@ internal fn Unit.count_in(self, base_amount: Fraction) -> Fraction fails Overflo
 
   base_amount.div(@factor) catch DivisionByZero(_) { panic("a factor is positive") }
 }
-
-// Writes a number with this unit's symbol. A plain number needs none.
-internal fn Unit.label(self, number: Str, gap: Str) -> Text {
-  claim result == number.bytes + @suffix(gap)
-
-  if symbols.is_bare(@symbol) { number } else { "{number}{gap}{@symbol}" }
-}
-
-// What follows a number of this unit.
-pub spec fn Unit.suffix(self, gap: [u8]) -> [u8] {
-  // What comes after the gap can't be taken for more of the number.
-  claim if result.size > gap.size { result[gap.size] is not '0'..='9' | '.' }
-
-  if @symbol == "1" or @symbol == "" { "" } else { gap + @symbol.bytes }
-}
