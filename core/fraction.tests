@@ -144,3 +144,22 @@ test "floats at the extremes" {
   expect Fraction.from_float(F64.infinity()) fails NotANumber { .. }
   expect Fraction(10).pow(309).to_float() is none
 }
+
+// The exact value of a positive, normal float with these bits.
+fn value_of_bits(bits: u64) -> Fraction {
+  significand = Int(bits % (1 << 52)) + (1 << 52)
+  Fraction(significand).mul(Fraction(2).pow(Int(bits >> 52) - 1075))
+}
+
+// Both numbers are too long for a float, so converting them and then dividing would round twice.
+test "no float is nearer to a fraction than its own" (top: u64, bottom: u64, power: i8) {
+  (above, below) = (Nat.from_u64(top | 1 << 63), Nat.from_u64(bottom | 1 << 63))
+  exact = Fraction.from_big(above.to_integer(), below.to_integer()).mul(Fraction(3).pow(power))
+  number = exact.to_float() else panic("it's far below the largest float")
+  error = value_of_bits(number.bits()).sub(exact).abs()
+  for neighbor in [number.bits() - 1, number.bits() + 1] {
+    expect error.compare(value_of_bits(neighbor).sub(exact).abs()) <= 0
+  }
+
+  expect exact.neg().to_float() == -number
+}

@@ -48,6 +48,20 @@ test "the step decides the number of places" {
   expect show(Format([meter], Style { step: Fraction(1, 3) }), "12.3", meter) == "12 1/3 m"
 }
 
+test "the notation and the step alone decide how the last part is written" {
+  (twos, fives, threes) = (each(0..5), each(0..5), each(0, 1))
+  step = Fraction(7, 2.pow(twos) * 5.pow(fives) * 3.pow(threes))
+  notation = each(Notation.all)
+  places = if notation is :decimal and threes == 0 { max(twos, fives) } else { 0 }
+  format = Format([Unit.one()], Style { step, notation })
+  for count in 0..=30 {
+    amount = step.mul(Fraction(count))
+    text = format.text(Quantity(amount, Unit.one()))
+    (_, digits) = text.cut('.')
+    expect (digits else "").size == places and Fraction.parse(text) == amount
+  }
+}
+
 test "the text agrees with a clock that's wound a tenth of a second at a time" {
   (show_zeros, sign) = (each(false, true), each(1, -1))
   format = Format([hour, minute, second], Style { step: Fraction(1, 10), show_zeros })
