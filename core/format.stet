@@ -72,6 +72,7 @@ pub type Format {
 pub fn Format.new(units: [Unit], style: Style = Style {}) -> Format
     fails FormatError | Incompatible | Overflow {
   claim succeeds == (can_carry(units, style.step) and steps_fit(units, style.step))
+  claim (fails Incompatible) == (style.step.top() > 0 and not is_one_dimension(units))
   claim if can_carry(units, style.step) { succeeds or fails Overflow(_) }
   claim if fails Overflow(_) { not steps_fit(units, style.step) }
   claim if succeeds { identical(result.units, units) and result.style == style }

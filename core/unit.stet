@@ -59,7 +59,10 @@ pub fn Unit.derive(self, symbol: Str, factor: Fraction, zero: Fraction = Fractio
     succeeds == (product_fits(factor, @factor) and multiply_add_fits(zero, @factor, @zero))
   }
 
-  claim if succeeds { identical(result.dimension, @dimension) }
+  claim if succeeds {
+    result.symbol == symbol and identical(result.dimension, @dimension)
+  }
+
   claim if succeeds { result.factor.is_product(factor, @factor) }
   claim if succeeds { result.zero.is_multiply_add(zero, @factor, @zero) }
 
