@@ -6,7 +6,19 @@
 - SPEC.md doesn't say what a mixed-unit display does with units that share no rounding step, such as
   feet and whole centimeters. They're refused, since showing them would round a second time.
 - SPEC.md doesn't say whether an overflow may be reported for an answer that would fit. Here that
-  happens only in rule 7's three cases, which keep the numbers that a call works on bounded.
+  happens only in rule 7's three cases. Should any of them give its answer instead?
+  - The mean of 1/1, 1/2 … 1/2900 and then their negatives overflows, though it's 0. Without that
+    limit, a mean's time could grow much faster than its list.
+  - A format in meters and half meters with a step of 2^-4095 overflows. That limit could go at no
+    cost in time, but it only affects sizes or ratios of over 1,200 digits.
+  - "a/a" overflows if a has 4,097 digits. Without that limit, long input would be slow to refuse.
+- Should a format refuse a unit with no symbol anywhere but last? Here it's accepted, so in plain
+  numbers and half percents, both 1.005 and 0.015 are shown as "1 1/2 %". Refusing it would also
+  rule out a layout such as "5:11".
+- Should a reading be refused in a compound of a unit with an offset zero? Here it's measured from
+  the base units' zero, which suits °C/h, but shows 20 °C in `celsius.pow(1)` as "293 °C^1".
+- Should a mixed number's fraction have to be less than 1? Here it needn't, so "1 3/2" is 5/2. But
+  "1 500/3" is then 503/3, even if the space was meant to group thousands.
 
 ## Rules that must always hold
 1. I can never add, subtract, compare or convert things of different dimensions.

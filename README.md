@@ -54,7 +54,9 @@ demo/ has a recipe scaler and a sensor logger. Run one with `stet run demo/recip
 - **Readings.** Use a `Reading` for a point on a scale, and a `Quantity` for everything else. Code
   that adds two readings doesn't compile.
 - **Size.** A numerator or denominator can have 4,096 bits (`max_bits`, about 1,233 digits) in
-  lowest terms. That also applies to an amount in base units, which is how it's kept.
+  lowest terms. That also applies to an amount in base units, which is how it's kept. `from_big`
+  reduces its arguments first, in a time that grows with the square of their length, so limit any
+  that come from outside.
 - **Style.** `step` is how much of the last unit to round to (1), `rounding` is any `Round`
   (`:half_up`), and `notation` is `:decimal` or `:fraction`. `show_zeros`, `gap` and `separator` set
   the layout. Each larger unit has to be a whole number of steps.
@@ -81,7 +83,8 @@ Only three calls can overflow when their answer would fit:
 - Sums, differences, products, quotients, powers, means and conversions are exact, and have the
   right dimension.
 - A base unit has factor 1 and zero 0. A derived or prefixed unit has exactly the factor and zero that
-  its declaration gives. A product, quotient or power of units has an exact factor, and zero 0.
+  its declaration gives, and a derived one has its symbol. A product, quotient or power of units has
+  an exact factor, and zero 0.
 - `Overflow` is reported only as the section above says, apart from parsing, which isn't proved.
 - Quantities and readings compare by their amounts in base units. Two that were made in the same
   unit compare as their numbers do.
@@ -96,12 +99,16 @@ Only three calls can overflow when their answer would fit:
   before it, and zero is never negative.
 - A format's text is those parts: the sign, and then each part's exact number and symbol, in order.
   Only zeros are left out, as the style says. So it never reads 5 ft 12 in.
+- In that text, a symbol never starts with a digit or a point, which could be read as part of its
+  number. It gets parentheses, as in "3 (1/4 cup)". Choosing a gap, a separator and symbols that
+  keep one part from running into the next is up to you.
 
 The proofs take the claims of Stet's `big` and standard libraries as given, and are about calls that
 return. A few internal assumptions, such as that a gcd is positive, are checked at run time, as is
 the denominator in `Fraction(n, d)`. The compiler keeps readings and differences apart, and
 test/from_a_program.sh checks that it refuses to mix them.
 
-Only tested: parsing, floats, whether the last part is written as a decimal or a fraction and to how
-many places, the symbols of derived, prefixed and compound units, which `FormatError` a bad format
-gets, what a failure holds, and how values print without a format.
+Only tested: that `max_bits` is 4,096, the default style, parsing, floats, whether the last part is
+written as a decimal or a fraction and to how many places, the symbols of prefixed and compound
+units, which `FormatError` a bad format gets, what a failure holds and says, and how values print
+without a format.
