@@ -50,7 +50,7 @@ test "the step decides the number of places" {
 
 test "the notation and the step alone decide how the last part is written" {
   (twos, fives, threes) = (each(0..5), each(0..5), each(0, 1))
-  step = Fraction(7, 2.pow(twos) * 5.pow(fives) * 3.pow(threes))
+  step = Fraction(each(1, 7), 2.pow(twos) * 5.pow(fives) * 3.pow(threes))
   notation = each(Notation.all)
   places = if notation is :decimal and threes == 0 { max(twos, fives) } else { 0 }
   format = Format([Unit.one()], Style { step, notation })
