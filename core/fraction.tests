@@ -1,3 +1,5 @@
+import unicode
+
 fn power_of_two(bits: Size) -> Integer { Integer.from_int(1).shl(bits) }
 
 test "a fraction is kept in lowest terms, with its sign on top" {
@@ -59,6 +61,20 @@ expect Fraction.parse("1.50e-3") == Fraction(3, 2000) and Fraction.parse("25E+2"
 expect Fraction.parse("10/18") == Fraction(5, 9) and Fraction.parse("-1 1/2") == Fraction(-3, 2)
 expect Fraction.parse("1/0") fails DivisionByZero {}
 
+expect Fraction.parse("−2⅜") == Fraction(-19, 8) and Fraction.parse("−1e-1") == Fraction(-1, 10)
+
+test "a fraction character is read as Unicode spells it out, and its neighbors aren't read" {
+  character = Char.of(u32(each(0xb0, 0x2140, 0x2150) + each(0..16))) else panic("it's assigned")
+  if character is not '¼'..='¾' | '⅐'..='⅞' {
+    expect Fraction.parse("{character}") fails NotANumber { .. }
+    return
+  }
+
+  value = Fraction.parse(unicode.nfkd("{character}").replace("\u{2044}", "/"))
+  expect Fraction.parse("{character}") == value and Fraction.parse(" -{character} ") == value.neg()
+  expect Fraction.parse("12{each("", " ")}{character}") == value.add(Fraction(12))
+}
+
 test "what isn't a number is refused" {
   text = each(
     "",
@@ -80,7 +96,21 @@ test "what isn't a number is refused" {
     "1 -1/2",
     "1 1 1/2",
     "- 1/2",
-    "½",
+    "1.5½",
+    "1.½",
+    "1e3½",
+    "1/2½",
+    "1 1 ½",
+    "½½",
+    "½1",
+    "½/2",
+    "- ½",
+    "1  ½",
+    "1  1/2",
+    "−",
+    "−-1",
+    "-−1",
+    "1e−3",
     "0x10",
     "NaN",
   )

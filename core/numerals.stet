@@ -7,11 +7,11 @@ NotANumber is Shown {
   fn text(self) -> Text { "\"{@input}\" isn't a number" }
 }
 
-// Reads "12", "-0.3048", "1.602e-19", "5/9" or "1 1/2", exactly. A sign covers the whole number.
+// Reads "12", "-0.3048", "1.602e-19", "5/9", "1 1/2" or "−2⅜", exactly. A sign covers the whole
+// number.
 pub fn Fraction.parse(text: Str) -> Fraction fails NotANumber | DivisionByZero | Overflow {
-  (is_negative, rest) = split_sign(text.trim())
-  size = if rest.has('/') { parse_ratio(rest) } else { parse_decimal(rest) }
-  found = size else fail NotANumber { input: text }
+  (is_negative, rest) = split_leading_sign(text.trim())
+  found = parse_unsigned(rest) else fail NotANumber { input: text }
   if is_negative { found.neg() } else { found }
 }
 
@@ -28,6 +28,38 @@ pub fn Fraction.from_float(number: F64) -> Fraction fails NotANumber {
 
 // Returns the nearest float, or none if that would be infinite.
 pub fn Fraction.to_float(self) -> F64? { @numerator.divide_to_float(@denominator) }
+
+fn parse_unsigned(text: Str) -> Fraction? {
+  var whole = text
+  if whole.next_back() is some(last) and ratio_of(last) is some(ratio) {
+    return parse_ratio(if whole.is_empty() { ratio } else { "{whole.trim_suffix(" ")} {ratio}" })
+  }
+
+  if text.has('/') { parse_ratio(text) } else { parse_decimal(text) }
+}
+
+// Spells out a fraction character.
+table ratio_of(character: Char) -> Str? {
+  '¼'  => "1/4"
+  '½'  => "1/2"
+  '¾'  => "3/4"
+  '⅐'  => "1/7"
+  '⅑'  => "1/9"
+  '⅒'  => "1/10"
+  '⅓'  => "1/3"
+  '⅔'  => "2/3"
+  '⅕'  => "1/5"
+  '⅖'  => "2/5"
+  '⅗'  => "3/5"
+  '⅘'  => "4/5"
+  '⅙'  => "1/6"
+  '⅚'  => "5/6"
+  '⅛'  => "1/8"
+  '⅜'  => "3/8"
+  '⅝'  => "5/8"
+  '⅞'  => "7/8"
+  else => none
+}
 
 fn parse_ratio(text: Str) -> Fraction? {
   (above, below) = text.cut('/')
@@ -69,6 +101,11 @@ fn times_power_of_ten(significand: Integer, exponent: Integer) -> Fraction {
   } else {
     Fraction.from_big(significand.mul(power), Integer.from_int(1))
   }
+}
+
+// A number's own sign may be "−" too, but its exponent's may not.
+fn split_leading_sign(text: Str) -> (Bool, Str) {
+  if text.strip_prefix("−") is some(rest) { (true, rest) } else { split_sign(text) }
 }
 
 fn split_sign(text: Str) -> (Bool, Str) {
