@@ -7,16 +7,29 @@ pub fn label(number: Str, gap: Str, symbol: Str) -> Text {
   claim result == number.bytes + suffix(gap, symbol)
 
   if is_bare(symbol) { return number }
-  if symbol[0] is '0'..='9' | '.' { "{number}{gap}({symbol})" } else { "{number}{gap}{symbol}" }
+  if starts_like_number(symbol) { "{number}{gap}({symbol})" } else { "{number}{gap}{symbol}" }
+}
+
+// Whether the text starts with a digit, a point or a fraction character.
+pub fn starts_like_number(text: Str) -> Bool {
+  claim result == could_be_number(text)
+
+  var rest = text
+  rest.next_char() is some('0'..='9' | '.' | '¼'..='¾' | '⅐'..='⅞')
 }
 
 // What follows a number of this symbol.
 pub spec fn suffix(gap: [u8], symbol: [u8]) -> [u8] {
   // What comes after the gap can't be taken for more of the number.
-  claim if result.size > gap.size { result[gap.size] is not '0'..='9' | '.' }
+  claim if result.size > gap.size { not could_be_number(result[gap.size..]) }
 
   if symbol == "1" or symbol == "" { return "" }
-  if symbol[0] is '0'..='9' | '.' { gap + "(" + symbol + ")" } else { gap + symbol }
+  if could_be_number(symbol) { gap + "(" + symbol + ")" } else { gap + symbol }
+}
+
+// The longer cases are ¼ to ¾, and ⅐ to ⅞, in UTF-8.
+spec fn could_be_number(text: [u8]) -> Bool {
+  text is ['0'..='9' | '.', ..] | [0xc2, 0xbc..=0xbe, ..] | [0xe2, 0x85, 0x90..=0x9e, ..]
 }
 
 // A thousand m^2 is k(m^2), and not km^2.

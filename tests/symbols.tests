@@ -148,7 +148,7 @@ fn leading_number(text: Str) -> Fraction? {
 }
 
 test "the number that a reader sees is the amount, whatever symbol follows it" {
-  base = Unit.base("anything", each(declared + [".5 m"]))
+  base = Unit.base("anything", each(declared + [".5 m", "½ m"]))
   amount = Fraction(each(0, 3, 8, -21), 4)
   style = Style { step: Fraction(1, 4), notation: each(Notation.all), gap: each("", " ") }
   for unit in [base, base.pow(2), Unit.one().div(base)] {

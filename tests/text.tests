@@ -109,6 +109,18 @@ test "nor does a base unit's, when a quantity is printed without a format" {
   expect "{Quantity(Fraction(3), Unit.base("count", each("1", "")))}" == "3"
 }
 
+test "nor does a symbol that starts with a fraction character" {
+  symbol = "{each("¼½¾⅐⅑⅒⅓⅔⅕⅖⅗⅘⅙⅚⅛⅜⅝⅞".char_list())} pint"
+  unit = Unit.base("volume", symbol)
+  expect show(Format([unit]), "3", unit) == "3 ({symbol})"
+  expect "{Quantity(Fraction(3), unit)}" == "3 ({symbol})"
+}
+
+test "a symbol that only looks like those needs no parentheses" {
+  symbol = each("»", "¿", "⅏", "⅟", "pint½")
+  expect show(Format([meter.named(symbol)]), "3", meter) == "3 {symbol}"
+}
+
 test "a reading and a rise are shown differently" {
   format = Format([fahrenheit], Style { step: Fraction(1, 10) })
   expect format.reading_text(Reading(Fraction(20), celsius)) == "68.0 °F"
