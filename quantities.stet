@@ -10,6 +10,7 @@ import ./core/fraction
 import ./core/quantity
 import ./core/reading
 import ./core/unit
+import ./core/vocabulary
 
 pub type BaseDimension = dimension.BaseDimension
 
@@ -25,6 +26,8 @@ pub type Format = format.Format
 pub type Style = format.Style
 pub type Notation = format.Notation
 pub type Parts = format.Parts
+pub type Vocabulary = vocabulary.Vocabulary
+pub type Entry = vocabulary.Entry
 
 pub type Overflow = fraction.Overflow
 pub type DivisionByZero = fraction.DivisionByZero
@@ -32,6 +35,7 @@ pub type NotANumber = fraction.NotANumber
 pub type Incompatible = dimension.Incompatible
 pub type FactorNotPositive = unit.FactorNotPositive
 pub type FormatError = format.FormatError
+pub type VocabularyError = vocabulary.VocabularyError
 
 // Only claims use this.
 pub type Ratio = fraction.Ratio

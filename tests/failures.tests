@@ -1,7 +1,7 @@
 // What each failure holds and says. The claims only cover when it happens.
 import quantities {
   DivisionByZero, FactorNotPositive, Format, FormatError, Fraction, Incompatible, NotANumber,
-  Overflow, Quantity, Reading,
+  Overflow, Quantity, Reading, VocabularyError,
 }
 import ./units { kelvin, meter }
 
@@ -39,4 +39,9 @@ test "each failure says what went wrong" {
     == "one ft isn't a whole number of the format's steps"
   expect "{FormatError.different_zeros}"
     == "a reading can't be shown in units that have different zeros"
+
+  expect "{VocabularyError.ambiguous("min")}" == "\"min\" would stand for two different units"
+  expect "{VocabularyError.bad_spelling("cup 2")}"
+    == "\"cup 2\" can't be a spelling, since it's empty or \"1\", or has a space at one end or "
+      + "before a digit"
 }

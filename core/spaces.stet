@@ -1,0 +1,20 @@
+// In spellings and text, any run of white space counts as one space.
+import unicode
+
+pub fn skip_spaces(text: Str) -> Str {
+  unicode.split_prefix_where(text, character => character.is_space()).1
+}
+
+// Removes the first character from the text and returns it. A run of white space is one ' '.
+pub fn next_squeezed(edit text: Str) -> Char? {
+  character = try text.next_char()
+  if not character.is_space() { return character }
+  text = skip_spaces(text)
+  ' '
+}
+
+pub fn squeezed(text: Str) -> Text {
+  var rest = text, out = ""
+  while next_squeezed(edit rest) is some(character) { out.push_char(character) }
+  out
+}

@@ -1,0 +1,99 @@
+// How a vocabulary is made, and the one that the tests of reading share.
+import quantities {
+  Entry, FactorNotPositive, Fraction, Overflow, Prefix, Unit, Vocabulary, VocabularyError,
+}
+import ./units { celsius, fahrenheit, foot, inch, kelvin, kilo, meter, milli, minute, second }
+
+pub const gram = Unit.base("mass", "g")
+pub const liter = Unit.base("volume", "l")
+pub const cup = liter.derive("cup", Fraction(1, 4))
+pub const half_pint = cup.named("½ pint")
+const scoop = cup.derive("1/4 cup", Fraction(1, 4))
+const centi = Prefix { symbol: "c", factor: Fraction(1, 100) }
+
+pub const known = Vocabulary([
+  Entry { unit: meter, prefixes: [kilo, centi, milli] },
+  Entry { unit: kelvin },
+  Entry { unit: gram },
+  Entry { unit: liter },
+  Entry { unit: inch, spellings: ["\""] },
+  Entry { unit: foot, spellings: ["'"] },
+  Entry { unit: celsius, prefixes: [milli] },
+  Entry { unit: fahrenheit },
+  Entry { unit: cup, spellings: ["cups"] },
+  Entry { unit: cup.derive("tbsp", Fraction(1, 16)) },
+  Entry { unit: cup.derive("fl oz", Fraction(1, 8)) },
+  Entry { unit: scoop },
+  Entry { unit: half_pint },
+])
+
+pub fn listing(units: [Unit]) -> Vocabulary { Vocabulary(units.map(unit => Entry { unit })) }
+
+test "a unit is looked up by its symbol, another spelling or a prefixed symbol" {
+  expect known.find("cup") == cup and known.find("cups") == cup and known.find("1/4 cup") == scoop
+  expect known.find("km") == meter.derive("km", Fraction(1000))
+  expect known.find("m°C")?.zero == celsius.zero
+  expect known.find(each("Km", "FT", "kg", "m/s", "", " m", "m ", "floz", "(1/4 cup)")) is none
+}
+
+test "a prefix doesn't apply to a unit's other spellings" {
+  vocabulary = Vocabulary([Entry { unit: meter, spellings: ["meter"], prefixes: [kilo] }])
+  expect vocabulary.find("km") is not none and vocabulary.find("kmeter") is none
+}
+
+test "any run of white space in a spelling is one space" {
+  spaces: List<Text> = [" ", "  ", "\t", "\u{a0}", "\u{202f} \n"]
+  ounce = cup.named("fl{each(spaces)}oz")
+  expect listing([ounce]).find("fl{each(spaces)}oz") == ounce
+  expect listing([ounce, liter.named("fl oz")]) fails VocabularyError.ambiguous("fl oz")
+}
+
+test "a spelling can't stand for units that differ" {
+  expect Vocabulary([
+    Entry { unit: minute },
+    Entry { unit: inch, prefixes: [milli] },
+  ]) fails VocabularyError.ambiguous("min")
+  expect Vocabulary([
+    Entry { unit: inch },
+    Entry { unit: foot, spellings: ["in"] },
+  ]) fails VocabularyError.ambiguous("in")
+
+  // Each of these differs from a kelvin in just one way.
+  other = each(second, kelvin.prefixed(kilo), celsius)
+  expect listing([kelvin, other.named("K")]) fails VocabularyError.ambiguous("K")
+}
+
+test "nor can two spellings that are written alike after a number" {
+  bracketed = liter.named("(1/4 cup)")
+  expect listing([scoop, bracketed]) fails VocabularyError.ambiguous("(1/4 cup)")
+  expect listing([bracketed, scoop]) fails VocabularyError.ambiguous("1/4 cup")
+  expect listing([scoop, liter.named("1/4 cup")]) fails VocabularyError.ambiguous("1/4 cup")
+  expect listing([scoop, scoop.named("(1/4 cup)"), cup, liter.named("(cup)")]) succeeds
+}
+
+test "equal units can share a spelling" {
+  expect listing([foot, foot]).find("ft") == foot
+  same = meter.derive("foot", Fraction.parse("0.3048"))
+  expect Vocabulary([Entry { unit: foot }, Entry { unit: same, spellings: ["ft"] }]).find("ft")
+    == foot
+}
+
+test "a spelling that could be misread is refused" {
+  spelling = each("", "1", " ", " cup", "cup ", "cup\u{a0}", "cup 2", "cup\t 2x", "1 1/2 cup")
+  expect listing([cup.named(spelling)]) fails VocabularyError.bad_spelling(spelling)
+  expect Vocabulary([
+    Entry { unit: cup, spellings: [spelling] },
+  ]) fails VocabularyError.bad_spelling(spelling)
+}
+
+test "a prefixed unit is checked like any other" {
+  expect Vocabulary([
+    Entry { unit: meter, prefixes: [Prefix { ..kilo, symbol: " k" }] },
+  ]) fails VocabularyError.bad_spelling(" km")
+  expect Vocabulary([
+    Entry { unit: meter, prefixes: [Prefix { ..kilo, factor: Fraction(0) }] },
+  ]) fails FactorNotPositive { symbol: "km", .. }
+  expect Vocabulary([
+    Entry { unit: meter.derive("x", Fraction(2).pow(4095)), prefixes: [kilo] },
+  ]) fails Overflow {}
+}
