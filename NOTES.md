@@ -65,4 +65,5 @@
   before its order. A reading's zeros, and then the final amount's size, are checked last.
 - What follows a number in place of a spelling is an unknown unit, unless it starts with a digit, a
   point, a fraction character, a sign, a comma or a slash. Then the text is malformed.
-- A failure quotes from the fault up to the next space, comma or "+" that's outside parentheses.
+- An unknown unit is quoted up to the next space, comma or "+" outside parentheses. Malformed text is
+  quoted from the fault, or from the number that lacks a unit, up to the next space.

@@ -4,6 +4,7 @@ pub module
 
 must only panic explicitly
 
+import ./core/amount
 import ./core/dimension
 import ./core/format
 import ./core/fraction
@@ -36,6 +37,7 @@ pub type Incompatible = dimension.Incompatible
 pub type FactorNotPositive = unit.FactorNotPositive
 pub type FormatError = format.FormatError
 pub type VocabularyError = vocabulary.VocabularyError
+pub type TextError = amount.TextError
 
 // Only claims use this.
 pub type Ratio = fraction.Ratio

@@ -3,6 +3,7 @@ part numerals, powers, total
 
 import big { Integer, Nat }
 import ./gcd as euclid { gcd }
+import ./spaces { skip_spaces }
 
 // The most bits that a numerator or a denominator may have, in lowest terms. That's about 1,233
 // digits, and enough for any F64. Without a limit, repeated arithmetic would silently get slower

@@ -104,7 +104,7 @@ fn times_power_of_ten(significand: Integer, exponent: Integer) -> Fraction {
 }
 
 // A number's own sign may be "−" too, but its exponent's may not.
-fn split_leading_sign(text: Str) -> (Bool, Str) {
+pub fn split_leading_sign(text: Str) -> (Bool, Str) {
   if text.strip_prefix("−") is some(rest) { (true, rest) } else { split_sign(text) }
 }
 
@@ -122,4 +122,37 @@ fn read_digits(digits: Str) -> Integer {
   first = digits.bytes.find_where(digit => digit != '0') else return Integer.from_int(0)
   number = Nat.parse_decimal(digits.last_bytes(digits.size - first), max_bits) else fail Overflow {}
   number.to_integer()
+}
+
+// Splits the text after the longest unsigned number that it starts with. Once its white space is
+// squeezed, that's something that `Fraction.parse` reads.
+pub fn split_numeral(text: Str) -> (Str, Str)? {
+  rest = try (after_fraction(text) else after_mixed_number(text) else after_decimal(text))
+  (text.first_bytes(text.size - rest.size), rest)
+}
+
+fn after_fraction(text: Str) -> Str? {
+  var rest = text
+  if ratio_of(try rest.next_char()) is not none { return rest }
+  after_digits(try (try after_digits(text)).strip_prefix("/"))
+}
+
+fn after_mixed_number(text: Str) -> Str? { after_fraction(skip_spaces(try after_digits(text))) }
+
+fn after_decimal(text: Str) -> Str? {
+  rest = if after_digits(text) is some(after_whole) {
+    after_whole.strip_prefix(".")?.trim_start_chars(digit_set) else after_whole
+  } else {
+    try after_digits(try text.strip_prefix("."))
+  }
+
+  exponent = rest.strip_prefix("e") else rest.strip_prefix("E") else return rest
+  after_digits(split_sign(exponent).1) else rest
+}
+
+const digit_set = ascii_set("0123456789")
+
+fn after_digits(text: Str) -> Str? {
+  rest = text.trim_start_chars(digit_set)
+  if rest.size < text.size { rest } else { none }
 }

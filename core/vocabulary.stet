@@ -1,6 +1,14 @@
 // The units that a program wants recognized in text, and how they're spelled.
-import ./fraction { Overflow }
-import ./spaces { squeezed }
+part vocabulary_text
+
+import unicode
+import ./amount { Amount, Part, TextError }
+import ./dimension { Incompatible }
+import ./fraction {
+  DivisionByZero, Fraction, NotANumber, Overflow, split_leading_sign, split_numeral,
+}
+import ./quantity { Quantity }
+import ./spaces { next_squeezed, skip_spaces, squeezed }
 import ./symbols { starts_like_number }
 import ./unit { FactorNotPositive, Prefix, Unit }
 
@@ -23,12 +31,13 @@ VocabularyError is Shown {
   }
 }
 
-// The keys are spellings, with their white space squeezed.
-pub type Vocabulary { units: Map<Text, Unit> }
+// The keys are spellings, with their white space squeezed. None takes more than `longest` bytes
+// when it's written after a number.
+pub type Vocabulary { units: Map<Text, Unit>, longest: Size }
 
 pub fn Vocabulary.new(entries: [Entry]) -> Vocabulary
     fails VocabularyError | FactorNotPositive | Overflow {
-  var vocabulary = Vocabulary { units: Map() }
+  var vocabulary = Vocabulary { units: Map(), longest: 0 }
   for entry in entries {
     vocabulary.add(entry.unit.symbol, entry.unit)
     for spelling in entry.spellings { vocabulary.add(spelling, entry.unit) }
@@ -55,6 +64,7 @@ fn Vocabulary.add(edit self, spelling: Str, unit: Unit) fails VocabularyError {
   }
 
   if not @units.has(key) { @units[key] = unit }
+  @longest = max(@longest, written.size)
 }
 
 // Returns the unit that's written like this after a number.

@@ -1,7 +1,7 @@
 // What each failure holds and says. The claims only cover when it happens.
 import quantities {
   DivisionByZero, FactorNotPositive, Format, FormatError, Fraction, Incompatible, NotANumber,
-  Overflow, Quantity, Reading, VocabularyError,
+  Overflow, Quantity, Reading, TextError, VocabularyError,
 }
 import ./units { kelvin, meter }
 
@@ -44,4 +44,8 @@ test "each failure says what went wrong" {
   expect "{VocabularyError.bad_spelling("cup 2")}"
     == "\"cup 2\" can't be a spelling, since it's empty or \"1\", or has a space at one end or "
       + "before a digit"
+
+  expect "{TextError.unknown_unit("FT")}" == "\"FT\" isn't a known unit"
+  expect "{TextError.malformed("1,500")}" == "an amount can't be read at \"1,500\""
+  expect "{TextError.out_of_order("ft")}" == "ft has to be smaller than the unit before it"
 }

@@ -1,0 +1,88 @@
+// Reads text from the left: the longest number, then the longest spelling, and never going back.
+part of vocabulary
+
+// Reads text such as "5 ft 11 5/8 in", "1 cup + 2 tbsp" or "2.5", exactly.
+pub fn Vocabulary.parse_quantity(self, text: Str) -> Quantity
+    fails TextError | Incompatible | DivisionByZero | Overflow {
+  @split_amount(text).0.quantity()
+}
+
+// Returns the amount that the text starts with, and what follows it.
+fn Vocabulary.split_amount(self, text: Str) -> (Amount, Str)
+    fails TextError | Incompatible | DivisionByZero | Overflow {
+  // The next part starts at `next`, and the sign or separator before it at `lead`.
+  var lead = skip_spaces(text)
+  (is_negative, unsigned) = split_leading_sign(lead)
+  var next = unsigned, amount = Amount(is_negative)
+  loop {
+    (numeral, after_numeral) = split_numeral(next) else fail TextError.malformed(
+      first_word(if first_word(next).is_empty() { lead } else { next })
+    )
+
+    number = Fraction.parse(squeezed(numeral)) catch NotANumber(_) { panic("it's a numeral") }
+    (unit, rest) = @split_unit(skip_spaces(after_numeral)) else {
+      is_alone = amount.parts.is_empty() and skip_spaces(after_numeral).is_empty()
+      if not is_alone { fail missing_unit(numeral, after_numeral) }
+      amount.push(Part { number, unit: Unit.one() })
+      return (amount, after_numeral)
+    }
+
+    amount.push(Part { number, unit })
+    if skip_spaces(rest).is_empty() { return (amount, rest) }
+    lead = skip_spaces(rest)
+    next = skip_separator(lead)
+  }
+}
+
+// Returns the unit of the longest spelling that no letter follows, and the text after it.
+fn Vocabulary.split_unit(self, text: Str) -> (Unit, Str)? {
+  var rest = text, written = "", found: (Unit, Str)? = none
+  while written.size < @longest and next_squeezed(edit rest) is some(character) {
+    written.push_char(character)
+    if not starts_with_char(rest, next => unicode.is_letter(next))
+        and @written_as(written) is some(unit) {
+      found = (unit, rest)
+    }
+  }
+
+  found
+}
+
+fn skip_separator(text: Str) -> Str {
+  start = skip_spaces(text)
+  skip_spaces(start.strip_prefix("+") else start.trim_prefix(","))
+}
+
+// Says what's wrong when no known spelling follows a number.
+fn missing_unit(numeral: Str, rest: Str) -> TextError {
+  next = skip_spaces(rest)
+  could_be_unit = starts_with_char(next, first => first is not '+' | '-' | '−' | ',' | '/')
+    and not starts_like_number(next)
+  if could_be_unit {
+    :unknown_unit(first_unit(next))
+  } else {
+    :malformed(numeral + first_word(rest))
+  }
+}
+
+// Returns what was meant as a unit, such as "meters" or "(1/3 cup)".
+fn first_unit(text: Str) -> Str {
+  var is_inside = false
+  for (at, character) in unicode.char_indices(text) {
+    if character is '(' | ')' { is_inside = character == '(' }
+    if not is_inside and (character.is_space() or character is '+' | ',') {
+      return text.first_bytes(at)
+    }
+  }
+
+  text
+}
+
+fn first_word(text: Str) -> Str {
+  unicode.split_prefix_where(text, character => not character.is_space()).0
+}
+
+fn starts_with_char(text: Str, matches: fn(Char) -> Bool) -> Bool {
+  var rest = text
+  rest.next_char() is some(first) and matches(first)
+}

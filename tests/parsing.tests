@@ -1,0 +1,116 @@
+// Reading amounts from text.
+import quantities { DivisionByZero, Fraction, Incompatible, Overflow, Quantity, TextError, Unit }
+import ./units { foot, inch, meter }
+import ./vocabulary { cup, gram, known, listing }
+
+fn of(amount: Str, unit: Unit) -> Quantity { Quantity(Fraction.parse(amount), unit) }
+
+test "parts are added, and one sign covers them all" {
+  expect known.parse_quantity("5 ft 11 5/8 in") == of("573/8", inch)
+  expect known.parse_quantity(each("-5'11\"", "−5 ft 11 in", "-5 ft + 11 in")) == of("-71", inch)
+  expect known.parse_quantity(each("5 ft 14 in", "+5ft14in", "5 ft,14 in")) == of("74", inch)
+  expect known.parse_quantity(each("1 cup + 2 tbsp", "9 fl  oz")) == of("9/8", cup)
+}
+
+test "a number by itself is a plain number" {
+  expect known.parse_quantity(each("2.5", " 2 1/2 ", "+2½")) == of("5/2", Unit.one())
+  expect listing([]).parse_quantity("−1e3") == of("-1000", Unit.one())
+}
+
+test "any run of white space is one space" {
+  space = each(" ", "\t", "\u{a0}", "\u{202f}\r\n ")
+  expect known.parse_quantity(" 1 1/2 cup , 1 ½ fl oz ".replace(" ", space)) == of("27/16", cup)
+}
+
+test "the longest number is taken" {
+  expect known.parse_quantity(each("1e3mm", "1.m", ".1E+1 m", "100e-2m")) == of("1", meter)
+  expect known.parse_quantity(each("1½ cups", "1 ½ cup")) == of("3/2", cup)
+  expect known.parse_quantity("3 1/4 cup") == of("13/4", cup)
+  expect known.parse_quantity("3 (1/4 cup)") == of("3/4", cup)
+  expect known.parse_quantity("3 (½ pint)") == of("3", cup)
+
+  odd = listing([meter.named("e"), foot.named("e3")])
+  expect odd.parse_quantity("2e") == of("2", meter) and odd.parse_quantity("2 e3") == of("2", foot)
+  expect odd.parse_quantity("2e3") == of("2000", Unit.one())
+}
+
+test "then the longest spelling that no letter follows, without going back" {
+  vocabulary = listing([meter, meter.pow(2), foot.named("m x"), inch])
+  expect vocabulary.parse_quantity("2 m^2") == of("2", meter.pow(2))
+  expect vocabulary.parse_quantity("2 m x") == of("2", foot)
+  expect vocabulary.parse_quantity("2 m xé") fails TextError.malformed("xé")
+  expect listing([meter, foot.named("m2"), inch])
+    .parse_quantity("1 m2 in") fails TextError.malformed("in")
+}
+
+test "an unknown unit is quoted" {
+  for (text, piece) in [
+    ("5 meters", "meters"),
+    ("5 FT", "FT"),
+    ("5 mé", "mé"),
+    ("5 ft 3 inches, or so", "inches"),
+    ("5kg/m3 +", "kg/m3"),
+    ("5 %", "%"),
+    ("3 (1/3 cup) + 1 tbsp", "(1/3 cup)"),
+    ("3 (cup)", "(cup)"),
+    ("3 ½ pint", "pint"),
+    ("1e−3 m", "e−3"),
+  ] {
+    expect known.parse_quantity(text) fails TextError.unknown_unit(piece)
+  }
+}
+
+test "malformed text is quoted" {
+  for (text, piece) in [
+    ("", ""),
+    (" ", ""),
+    ("ft", "ft"),
+    ("- 5 ft", "-"),
+    ("--5 ft", "-5"),
+    ("5 ft 11", "11"),
+    ("5 ft 11 5/8 ", "11 5/8"),
+    ("5 ft -3 in", "-3"),
+    ("5 ft + +3 in", "+3"),
+    ("5 ft,", ","),
+    ("5 ft, + 3 in", "+"),
+    ("5 ft tall", "tall"),
+    ("5 m/s", "/s"),
+    ("1,500 g", "1,500"),
+    ("2-3 cups", "2-3"),
+    ("2 3 cups", "2"),
+    ("1.5½ cup", "1.5½"),
+    ("1.5 1/4 cup", "1.5"),
+    ("1/ cup", "1/"),
+  ] {
+    expect known.parse_quantity(text) fails TextError.malformed(piece)
+  }
+}
+
+test "parts have one dimension, and descend" {
+  expect known.parse_quantity("3 in 5 ft") fails TextError.out_of_order("ft")
+  expect known.parse_quantity("1 cup 1 cup") fails TextError.out_of_order("cup")
+  expect known.parse_quantity("1 m 1 in 1 ft") fails TextError.out_of_order("ft")
+  expect known.parse_quantity(each("5 ft 3 g", "5 m 3 ft 0 g")) fails Incompatible {
+    left: foot.dimension,
+    right: gram.dimension,
+  }
+}
+
+test "a number fails as it does alone" {
+  expect known.parse_quantity(each("1/0 cup", "1 cup 1 1/0 tbsp", "0/0")) fails DivisionByZero {}
+  expect known.parse_quantity("1e1234 mm") fails Overflow {}
+}
+
+test "otherwise only the final amount can overflow" {
+  expect known.parse_quantity("1e1230 km") == of("1e1233", meter)
+  expect known.parse_quantity(
+    each("1e1231 km", "1e-1230 in", "1e1233 m 1e1233 ft")
+  ) fails Overflow {}
+  expect known.parse_quantity("1e-1230 in 4.6e-1230 mm") == of("3e-1232", meter)
+}
+
+test "long text is refused without a long wait" {
+  expect known.parse_quantity(" ".repeat(1_000_000)) fails TextError.malformed("")
+  expect known.parse_quantity("9".repeat(1_000_000)) fails Overflow {}
+  expect known.parse_quantity("1 ft ".repeat(200_000)) fails TextError.out_of_order("ft")
+}
