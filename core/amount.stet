@@ -2,6 +2,7 @@
 import ./dimension { Incompatible, check_same }
 import ./fraction { DivisionByZero, Fraction, Overflow }
 import ./quantity { Quantity }
+import ./reading { Reading }
 import ./unit { Unit }
 
 pub type TextError =
@@ -10,6 +11,8 @@ pub type TextError =
   | malformed(Text)
   // This unit isn't smaller than the one before it.
   | out_of_order(Text)
+  // A reading's units have to share a zero. Otherwise there's no telling which one to apply.
+  | different_zeros
 
 TextError is Shown {
   fn text(self) -> Text {
@@ -17,6 +20,7 @@ TextError is Shown {
       :unknown_unit(piece) => "\"{piece}\" isn't a known unit"
       :malformed(piece) => "an amount can't be read at \"{piece}\""
       :out_of_order(symbol) => "{symbol} has to be smaller than the unit before it"
+      :different_zeros => "a reading can't be given in units that have different zeros"
     }
   }
 }
@@ -42,6 +46,13 @@ pub fn Amount.push(edit self, take part: Part) fails TextError | Incompatible {
 
 pub fn Amount.quantity(self) -> Quantity fails Overflow {
   Quantity { base_amount: @added_to(Fraction(0)), dimension: @first_unit().dimension }
+}
+
+// The zero is applied once, and the sign doesn't cover it.
+pub fn Amount.reading(self) -> Reading fails TextError | Overflow {
+  first = @first_unit()
+  if @parts.any(part => part.unit.zero != first.zero) { fail TextError.different_zeros }
+  Reading.in_base_units(@added_to(first.zero), first.dimension)
 }
 
 fn Amount.first_unit(self) -> read Unit {

@@ -30,6 +30,13 @@ pub fn Reading.new(amount: Fraction, unit: Unit) -> Reading fails Overflow {
   Reading { base_amount: amount.mul_add(unit.factor, unit.zero), dimension: unit.dimension }
 }
 
+internal fn Reading.in_base_units(
+  take base_amount: Fraction,
+  take dimension: Dimension,
+) -> Reading {
+  Reading { base_amount, dimension }
+}
+
 // Returns what an instrument marked in `unit` would show.
 pub fn Reading.amount_in(self, unit: Unit) -> Fraction fails Incompatible | Overflow {
   claim (fails Incompatible) == (@dimension != unit.dimension)

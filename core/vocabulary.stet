@@ -8,6 +8,7 @@ import ./fraction {
   DivisionByZero, Fraction, NotANumber, Overflow, split_leading_sign, split_numeral,
 }
 import ./quantity { Quantity }
+import ./reading { Reading }
 import ./spaces { next_squeezed, skip_spaces, squeezed }
 import ./symbols { starts_like_number }
 import ./unit { FactorNotPositive, Prefix, Unit }

@@ -7,6 +7,12 @@ pub fn Vocabulary.parse_quantity(self, text: Str) -> Quantity
   @split_amount(text).0.quantity()
 }
 
+// The same for a reading, such as "21.5 °C", whose units have to share a zero.
+pub fn Vocabulary.parse_reading(self, text: Str) -> Reading
+    fails TextError | Incompatible | DivisionByZero | Overflow {
+  @split_amount(text).0.reading()
+}
+
 // Returns the amount that the text starts with, and what follows it.
 fn Vocabulary.split_amount(self, text: Str) -> (Amount, Str)
     fails TextError | Incompatible | DivisionByZero | Overflow {

@@ -1,9 +1,13 @@
 // Reading amounts from text.
-import quantities { DivisionByZero, Fraction, Incompatible, Overflow, Quantity, TextError, Unit }
-import ./units { foot, inch, meter }
+import quantities {
+  DivisionByZero, Fraction, Incompatible, Overflow, Quantity, Reading, TextError, Unit,
+}
+import ./units { celsius, fahrenheit, foot, inch, kelvin, meter }
 import ./vocabulary { cup, gram, known, listing }
 
 fn of(amount: Str, unit: Unit) -> Quantity { Quantity(Fraction.parse(amount), unit) }
+
+fn at(amount: Str, unit: Unit) -> Reading { Reading(Fraction.parse(amount), unit) }
 
 test "parts are added, and one sign covers them all" {
   expect known.parse_quantity("5 ft 11 5/8 in") == of("573/8", inch)
@@ -107,6 +111,30 @@ test "otherwise only the final amount can overflow" {
     each("1e1231 km", "1e-1230 in", "1e1233 m 1e1233 ft")
   ) fails Overflow {}
   expect known.parse_quantity("1e-1230 in 4.6e-1230 mm") == of("3e-1232", meter)
+}
+
+test "only a reading is moved by its unit's zero" {
+  expect known.parse_reading("20 °C") == at("68", fahrenheit)
+  expect known.parse_quantity("20 °C") == of("36", fahrenheit)
+  expect known.parse_reading("−40 °F") == at("-40", celsius)
+  expect known.parse_reading("2.5") == at("5/2", Unit.one())
+}
+
+test "a reading's units share a zero, which is applied once" {
+  expect known.parse_reading("-1 °C 500 m°C") == at("271.65", kelvin)
+  expect known.parse_quantity("1 °C 1 °F") == of("14/9", kelvin)
+  expect known.parse_reading(
+    each("1 °C 1 °F", "1 °C 0 °F 1 m°C", "1 K 1 m°C")
+  ) fails TextError.different_zeros
+  expect known.parse_reading("1 °C 1 mm") fails Incompatible { .. }
+}
+
+test "a reading overflows only if it's over the limit once its zero is applied" {
+  huge = Fraction(2).pow(4095)
+  steep = listing([kelvin.derive("u", Fraction(2), zero: huge.neg())])
+  expect steep.parse_reading("{huge} u") == Reading(huge, kelvin)
+  expect steep.parse_quantity("{huge} u") fails Overflow {}
+  expect steep.parse_reading("-{huge} u") fails Overflow {}
 }
 
 test "long text is refused without a long wait" {
