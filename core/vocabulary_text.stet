@@ -4,17 +4,40 @@ part of vocabulary
 // Reads text such as "5 ft 11 5/8 in", "1 cup + 2 tbsp" or "2.5", exactly.
 pub fn Vocabulary.parse_quantity(self, text: Str) -> Quantity
     fails TextError | Incompatible | DivisionByZero | Overflow {
-  @split_amount(text).0.quantity()
+  @split_amount(text, is_end_of_text).0.quantity()
 }
 
 // The same for a reading, such as "21.5 °C", whose units have to share a zero.
 pub fn Vocabulary.parse_reading(self, text: Str) -> Reading
     fails TextError | Incompatible | DivisionByZero | Overflow {
-  @split_amount(text).0.reading()
+  @split_amount(text, is_end_of_text).0.reading()
 }
 
-// Returns the amount that the text starts with, and what follows it.
-fn Vocabulary.split_amount(self, text: Str) -> (Amount, Str)
+// Reads the start of a line such as "1½ cups plain flour". It also returns the rest of the line,
+// without its leading spaces.
+pub fn Vocabulary.parse_leading_quantity(self, line: Str) -> (Quantity, Str)
+    fails TextError | Incompatible | DivisionByZero | Overflow {
+  (amount, rest) = @split_amount(line, is_end_in_line)
+  (amount.quantity(), skip_spaces(rest))
+}
+
+// The same for a reading, as in "21.5 °C probe 4".
+pub fn Vocabulary.parse_leading_reading(self, line: Str) -> (Reading, Str)
+    fails TextError | Incompatible | DivisionByZero | Overflow {
+  (amount, rest) = @split_amount(line, is_end_in_line)
+  (amount.reading(), skip_spaces(rest))
+}
+
+fn is_end_of_text(rest: Str) -> Bool { skip_spaces(rest).is_empty() }
+
+// Stopping anywhere else could misread "5 m/s" as 5 m, "1,500 g" as 1, or "5 ft -3 in" as 5 ft.
+fn is_end_in_line(rest: Str) -> Bool {
+  is_at_break = rest.is_empty() or starts_with_char(rest, next => next.is_space() or next == ',')
+  is_at_break and split_numeral(split_leading_sign(skip_separator(rest)).1) is none
+}
+
+// Reads parts until `is_end` accepts what follows them, and returns that too.
+fn Vocabulary.split_amount(self, text: Str, is_end: fn(Str) -> Bool) -> (Amount, Str)
     fails TextError | Incompatible | DivisionByZero | Overflow {
   // The next part starts at `next`, and the sign or separator before it at `lead`.
   var lead = skip_spaces(text)
@@ -27,14 +50,14 @@ fn Vocabulary.split_amount(self, text: Str) -> (Amount, Str)
 
     number = Fraction.parse(squeezed(numeral)) catch NotANumber(_) { panic("it's a numeral") }
     (unit, rest) = @split_unit(skip_spaces(after_numeral)) else {
-      is_alone = amount.parts.is_empty() and skip_spaces(after_numeral).is_empty()
+      is_alone = amount.parts.is_empty() and is_end(after_numeral)
       if not is_alone { fail missing_unit(numeral, after_numeral) }
       amount.push(Part { number, unit: Unit.one() })
       return (amount, after_numeral)
     }
 
     amount.push(Part { number, unit })
-    if skip_spaces(rest).is_empty() { return (amount, rest) }
+    if is_end(rest) { return (amount, rest) }
     lead = skip_spaces(rest)
     next = skip_separator(lead)
   }

@@ -137,6 +137,46 @@ test "a reading overflows only if it's over the limit once its zero is applied" 
   expect steep.parse_reading("-{huge} u") fails Overflow {}
 }
 
+test "the start of a line is read, and the rest is given back" {
+  for (line, quantity, rest) in [
+    ("1½ cups plain flour", of("3/2", cup), "plain flour"),
+    ("1 cup, sifted", of("1", cup), ", sifted"),
+    ("1 cup + 2 tbsp + a pinch", of("9/8", cup), "+ a pinch"),
+    (" 9 fl  oz\u{a0} whole\u{a0} milk \n", of("9/8", cup), "whole\u{a0} milk \n"),
+    ("5 ft 11 in ", of("71", inch), ""),
+    ("2 large eggs", of("2", Unit.one()), "large eggs"),
+    ("2, beaten", of("2", Unit.one()), ", beaten"),
+    ("2 to 3 cups", of("2", Unit.one()), "to 3 cups"),
+    ("-2", of("-2", Unit.one()), ""),
+  ] {
+    expect known.parse_leading_quantity(line) == (quantity, rest)
+  }
+
+  expect known.parse_leading_reading("21.5 °C probe 4") == (at("294.65", kelvin), "probe 4")
+  expect known.parse_leading_reading("1 °C 1 °F probe") fails TextError.different_zeros
+}
+
+test "an amount ends at a space, a comma or the line's end" {
+  expect known.parse_leading_quantity("2-3 cups") fails TextError.malformed("2-3")
+  expect known.parse_leading_quantity("5 m/s wind") fails TextError.malformed("/s")
+  expect known.parse_leading_quantity("1 cup+ sugar") fails TextError.malformed("sugar")
+  expect known.parse_leading_quantity("2large eggs") fails TextError.unknown_unit("large")
+  expect known.parse_leading_quantity("flour, 1 cup") fails TextError.malformed("flour,")
+}
+
+test "a number that comes next has to begin another part" {
+  expect known.parse_leading_quantity("1,500 g flour") fails TextError.malformed("1,500")
+  expect known.parse_leading_quantity(
+    each("2 3 cups", "2 + 3 cups", "2 -3 cups")
+  ) fails TextError.malformed("2")
+  expect known.parse_leading_quantity(
+    each("5 ft 11 tall", "5 ft, ½ tall", "5 ft + .5 tall")
+  ) fails TextError.unknown_unit("tall")
+  expect known.parse_leading_quantity("5 ft -3 in") fails TextError.malformed("-3")
+  expect known.parse_leading_quantity("1 cup, 120 g") fails Incompatible { .. }
+  expect known.parse_leading_reading("21.5 °C 4") fails TextError.malformed("4")
+}
+
 test "long text is refused without a long wait" {
   expect known.parse_quantity(" ".repeat(1_000_000)) fails TextError.malformed("")
   expect known.parse_quantity("9".repeat(1_000_000)) fails Overflow {}
