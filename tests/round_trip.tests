@@ -1,0 +1,80 @@
+// What a format shows has to read back as exactly the rounded amount, whatever its symbols are and
+// whatever else the vocabulary lists.
+import quantities { Format, Fraction, Notation, Overflow, Quantity, Reading, Style, Unit }
+import random
+import ./units { celsius, foot, inch, meter }
+import ./vocabulary { cup, half_pint, known, listing }
+
+test "a symbol in parentheses reads back" {
+  cups = Quantity(Fraction(3), cup)
+  expect Format([half_pint]).text(cups) == "3 (½ pint)"
+  expect known.parse_quantity(Format([half_pint]).text(cups)) == cups
+}
+
+// These could run into a number, a separator or another symbol.
+const fragments = "mme1203./½⅞()+,-−  \u{a0}".char_list()
+
+// Adds a unit under an awkward symbol that the vocabulary accepts. Some extend an earlier symbol.
+fn add_awkward(edit units: List<Unit>, unit: Unit, edit rng: random.Rng) {
+  loop {
+    var symbol = if rng.below(2) == 0 { rng.choice(units)?.symbol else "" } else { "" }
+    for _ in 0..=rng.below(3) { symbol.push_char(fragments[rng.below(fragments.size)]) }
+    if rng.below(8) == 0 { symbol = "({symbol})" }
+    _ = listing(units + [unit.named(symbol)]) catch _ { continue }
+    units.push(unit.named(symbol))
+    return
+  }
+}
+
+type Positive = u8 where it > 0
+
+test "what a format shows reads back" (
+  seed: Int,
+  top: i32,
+  per_unit: Positive,
+  notation: Notation,
+  rounding: Round,
+  show_zeros: Bool,
+) {
+  var rng = random.new(seed), units = List<Unit>()
+  for size in [60, 12, 1, 7, 7, 7, 7, 7] {
+    add_awkward(edit units, celsius.derive("u", Fraction(size, 3)), edit rng)
+  }
+
+  vocabulary = listing(units)
+  style = Style { step: Fraction(1, per_unit), notation, rounding, show_zeros }
+  for shown in [units[..3], units[..1], units[1..3]] {
+    format = Format(shown, style)
+    quantity = Quantity(Fraction(top, 7), celsius)
+    parts = format.parts(quantity)
+    var sum = Fraction(0)
+    for i, amount in parts.amounts { sum = sum.add(amount.mul(shown[i].factor)) }
+    rounded = if parts.is_negative { sum.neg() } else { sum }
+
+    text = format.text(quantity)
+    expect vocabulary.parse_quantity(text) == Quantity(rounded, celsius)
+    expect vocabulary.parse_leading_quantity(text) == (Quantity(rounded, celsius), "")
+    expect vocabulary.parse_reading(format.reading_text(Reading(Fraction(top, 7), celsius)))
+      == Reading(rounded, celsius)
+  }
+}
+
+test "the longest numbers that a format writes read back" {
+  tiny = Fraction(2).pow(-4095)
+  longest = Quantity(Fraction(2).sub(tiny), meter)
+  format = Format([meter], Style { step: tiny, notation: each(Notation.all) })
+  expect known.parse_quantity(format.text(longest)) == longest
+}
+
+test "a display reads back even if one of its parts is over the limit in base units" {
+  // So many feet have too large a numerator, and the inches make up a whole number of meters.
+  far = Quantity(Fraction(127).mul(Fraction(10).pow(1230)), meter)
+  format = Format([foot, inch])
+  expect Quantity(format.parts(far).amounts[0], foot) fails Overflow {}
+  expect known.parse_quantity(format.text(far)) == far
+}
+
+test "a display is refused if its rounded amount overflows" {
+  text = Format([inch]).text(Quantity(Fraction(10).pow(1231), meter))
+  expect known.parse_quantity(text) fails Overflow {}
+}
