@@ -1,6 +1,6 @@
 // An amount as text gives it, in parts, such as "-5 ft 3 in".
 import ./dimension { Incompatible, check_same }
-import ./fraction { DivisionByZero, Fraction, Overflow }
+import ./fraction { DivisionByZero, Fraction, Overflow, Ratio, fits, order }
 import ./quantity { Quantity }
 import ./reading { Reading }
 import ./unit { Unit }
@@ -29,13 +29,26 @@ pub data Part { number: Fraction, unit: Unit }
 
 // The sign covers every part.
 pub type Amount { pub readonly is_negative: Bool, pub readonly parts: List<Part> }
+  claim every i in 1..@parts.size { @parts[0].unit.dimension == @parts[i].unit.dimension }
+  claim every i in 1..@parts.size { order(@parts[i].unit.factor, @parts[i - 1].unit.factor) < 0 }
 
 pub fn Amount.new(is_negative: Bool) -> Amount { Amount { is_negative, parts: [] } }
 
 // Each part is checked as it's read, so no text gets further than a vocabulary has units.
 pub fn Amount.push(edit self, take part: Part) fails TextError | Incompatible {
+  spec before = old @parts
+
+  claim (fails Incompatible)
+    == (before.size > 0 and before[0].unit.dimension != part.unit.dimension)
+  claim succeeds
+    == (before.is_empty()
+      or (before[0].unit.dimension == part.unit.dimension
+        and order(part.unit.factor, before[before.size - 1].unit.factor) < 0))
+  claim @is_negative == old @is_negative
+  claim if succeeds { identical(@parts, old @parts + [part]) }
+
   if @parts.last() is some(last) {
-    check_same(last.unit.dimension, part.unit.dimension)
+    check_same(@parts[0].unit.dimension, part.unit.dimension)
     if part.unit.factor.compare(last.unit.factor) >= 0 {
       fail TextError.out_of_order(part.unit.symbol)
     }
@@ -45,26 +58,43 @@ pub fn Amount.push(edit self, take part: Part) fails TextError | Incompatible {
 }
 
 pub fn Amount.quantity(self) -> Quantity fails Overflow {
-  Quantity { base_amount: @added_to(Fraction(0)), dimension: @first_unit().dimension }
+  spec exact = @sum_from(Ratio { top: 0, bottom: 1 }, @parts.size)
+
+  proved require @parts.size > 0
+  claim succeeds == fits(exact.top, exact.bottom)
+  claim if succeeds { result.base_amount.equals(exact.top, exact.bottom) }
+  claim if succeeds { identical(result.dimension, @parts[0].unit.dimension) }
+
+  Quantity { base_amount: @added_to(Fraction(0)), dimension: @parts[0].unit.dimension }
 }
 
 // The zero is applied once, and the sign doesn't cover it.
 pub fn Amount.reading(self) -> Reading fails TextError | Overflow {
-  first = @first_unit()
+  spec exact = @sum_from(@parts[0].unit.zero.ratio(), @parts.size)
+
+  proved require @parts.size > 0
+  claim (fails TextError) == not @has_one_zero()
+  claim succeeds == (@has_one_zero() and fits(exact.top, exact.bottom))
+  claim if succeeds { result.base_amount.equals(exact.top, exact.bottom) }
+  claim if succeeds { identical(result.dimension, @parts[0].unit.dimension) }
+
+  first = @parts[0].unit
   if @parts.any(part => part.unit.zero != first.zero) { fail TextError.different_zeros }
   Reading.in_base_units(@added_to(first.zero), first.dimension)
-}
-
-fn Amount.first_unit(self) -> read Unit {
-  first = @parts.first() else panic("text has at least one part")
-  first.unit
 }
 
 // Adds the parts, in base units, to `start`. Only the answer has to be within the limit, so nothing
 // before it is made a Fraction.
 fn Amount.added_to(self, start: Fraction) -> Fraction fails Overflow {
+  spec exact = @sum_from(start.ratio(), @parts.size)
+
+  claim succeeds == fits(exact.top, exact.bottom)
+  claim if succeeds { result.equals(exact.top, exact.bottom) }
+
   var top = start.numerator, bottom = start.denominator
-  for part in @parts {
+  for at, part in @parts {
+    invariant Ratio { top: top.value(), bottom: bottom.value() } == @sum_from(start.ratio(), at)
+
     above = part.number.numerator.mul(part.unit.factor.numerator).mul(bottom)
     below = part.number.denominator.mul(part.unit.factor.denominator)
     top = if @is_negative { top.mul(below).sub(above) } else { top.mul(below).add(above) }
@@ -72,4 +102,19 @@ fn Amount.added_to(self, start: Fraction) -> Fraction fails Overflow {
   }
 
   Fraction.from_big(top, bottom) catch DivisionByZero(_) { panic("a denominator is positive") }
+}
+
+spec fn Amount.has_one_zero(self) -> Bool {
+  every part in @parts { part.unit.zero == @parts[0].unit.zero }
+}
+
+// `start`, plus the first `count` parts in base units. Each has the amount's sign.
+spec fn Amount.sum_from(self, start: Ratio, count: Int) -> Ratio {
+  claim if start.bottom > 0 { result.bottom > 0 }
+
+  if count <= 0 or count > @parts.size { return start }
+  (sum, part) = (@sum_from(start, count - 1), @parts[count - 1])
+  top = (if @is_negative { -1 } else { 1 }) * part.number.top() * part.unit.factor.top()
+  bottom = part.number.bottom() * part.unit.factor.bottom()
+  Ratio { top: sum.top * bottom + top * sum.bottom, bottom: sum.bottom * bottom }
 }

@@ -39,6 +39,8 @@ fn is_end_in_line(rest: Str) -> Bool {
 // Reads parts until `is_end` accepts what follows them, and returns that too.
 fn Vocabulary.split_amount(self, text: Str, is_end: fn(Str) -> Bool) -> (Amount, Str)
     fails TextError | Incompatible | DivisionByZero | Overflow {
+  claim if succeeds { result.0.parts.size > 0 }
+
   // The next part starts at `next`, and the sign or separator before it at `lead`.
   var lead = skip_spaces(text)
   (is_negative, unsigned) = split_leading_sign(lead)
