@@ -32,13 +32,13 @@ VocabularyError is Shown {
   }
 }
 
-// The keys are spellings, with their white space squeezed. None takes more than `longest` bytes
-// when it's written after a number.
-pub type Vocabulary { units: Map<Text, Unit>, longest: Size }
+// `spellings` have their white space squeezed. The keys of `units` are those spellings as they're
+// written after a number, so "1/4 cup" clashes with "(1/4 cup)". None has over `longest` bytes.
+pub type Vocabulary { spellings: Set<Text>, units: Map<Text, Unit>, longest: Size }
 
 pub fn Vocabulary.new(entries: [Entry]) -> Vocabulary
     fails VocabularyError | FactorNotPositive | Overflow {
-  var vocabulary = Vocabulary { units: Map(), longest: 0 }
+  var vocabulary = Vocabulary { spellings: Set(), units: Map(), longest: 0 }
   for entry in entries {
     vocabulary.add(entry.unit.symbol, entry.unit)
     for spelling in entry.spellings { vocabulary.add(spelling, entry.unit) }
@@ -52,35 +52,44 @@ pub fn Vocabulary.new(entries: [Entry]) -> Vocabulary
 }
 
 // Looks up a spelling. If equal units share it, this returns the one that was listed first.
-pub fn Vocabulary.find(self, spelling: Str) -> Unit? { @units.get(squeezed(spelling)) }
+pub fn Vocabulary.find(self, spelling: Str) -> Unit? {
+  plain = squeezed(spelling)
+  if @spellings.has(plain) { @units.get(as_written(plain)) } else { none }
+}
 
 fn Vocabulary.add(edit self, spelling: Str, unit: Unit) fails VocabularyError {
-  key = squeezed(spelling)
-  if not is_spelling(key) { fail VocabularyError.bad_spelling(spelling) }
+  // The spelling now stands for this unit, and every other keeps the unit that it had.
+  claim if succeeds {
+    @find(spelling) is some(found)
+      and found.dimension == unit.dimension
+      and found.factor == unit.factor
+      and found.zero == unit.zero
+  }
 
-  // "1/4 cup" clashes with "(1/4 cup)" too, since they're written alike after a number.
-  written = if starts_like_number(key) { "({key})" } else { key }
-  if @written_as(written) is some(other) and not measures_alike(unit, other) {
+  claim every key, known in old @units { identical(@units.get(key), known) }
+  claim every known in old @spellings { @spellings.has(known) }
+
+  plain = squeezed(spelling)
+  if not is_spelling(plain) { fail VocabularyError.bad_spelling(spelling) }
+
+  written = as_written(plain)
+  if not measures_alike(@units.get_or_insert(written, unit), unit) {
     fail VocabularyError.ambiguous(spelling)
   }
 
-  if not @units.has(key) { @units[key] = unit }
+  @spellings.add(plain)
   @longest = max(@longest, written.size)
 }
 
-// Returns the unit that's written like this after a number.
-fn Vocabulary.written_as(self, written: Str) -> read Unit? {
-  if starts_like_number(written) { return none }
-  if @units.get(written) is some(unit) { return unit }
-  inner = try (try written.strip_prefix("(")).strip_suffix(")")
-  if starts_like_number(inner) { @units.get(inner) } else { none }
+fn as_written(spelling: Str) -> Text {
+  if starts_like_number(spelling) { "({spelling})" } else { spelling }
 }
 
 // A spelling such as "ft 3" would swallow the next part's number in "5 ft 3 in".
-fn is_spelling(key: Str) -> Bool {
-  key != "1"
-    and key.split(' ').all(word => not word.is_empty())
-    and not (any at in 1..key.size { key[at - 1] == ' ' and key[at].is_digit() })
+fn is_spelling(spelling: Str) -> Bool {
+  spelling != "1"
+    and spelling.split(' ').all(word => not word.is_empty())
+    and not (any at in 1..spelling.size { spelling[at - 1] == ' ' and spelling[at].is_digit() })
 }
 
 fn measures_alike(a: Unit, b: Unit) -> Bool {

@@ -46,6 +46,8 @@ fn Vocabulary.split_amount(self, text: Str, is_end: fn(Str) -> Bool) -> (Amount,
   (is_negative, unsigned) = split_leading_sign(lead)
   var next = unsigned, amount = Amount(is_negative)
   loop {
+    decreases next.size
+
     (numeral, after_numeral) = split_numeral(next) else fail TextError.malformed(
       first_word(if first_word(next).is_empty() { lead } else { next })
     )
@@ -71,7 +73,7 @@ fn Vocabulary.split_unit(self, text: Str) -> (Unit, Str)? {
   while written.size < @longest and next_squeezed(edit rest) is some(character) {
     written.push_char(character)
     if not starts_with_char(rest, next => unicode.is_letter(next))
-        and @written_as(written) is some(unit) {
+        and @units.get(written) is some(unit) {
       found = (unit, rest)
     }
   }
