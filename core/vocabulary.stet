@@ -38,11 +38,27 @@ pub type Vocabulary { spellings: Set<Text>, units: Map<Text, Unit>, longest: Siz
 
 pub fn Vocabulary.new(entries: [Entry]) -> Vocabulary
     fails VocabularyError | FactorNotPositive | Overflow {
+  // No unit loses a spelling to one that differs from it.
+  claim if succeeds {
+    every entry in entries { result.knows(entry) }
+  }
+
   var vocabulary = Vocabulary { spellings: Set(), units: Map(), longest: 0 }
-  for entry in entries {
+  for at, entry in entries {
+    invariant every i in 0..at { vocabulary.knows(entries[i]) }
+
     vocabulary.add(entry.unit.symbol, entry.unit)
-    for spelling in entry.spellings { vocabulary.add(spelling, entry.unit) }
+    for count, spelling in entry.spellings {
+      invariant every i in 0..at { vocabulary.knows(entries[i]) }
+      invariant vocabulary.finds(entry.unit.symbol, entry.unit)
+      invariant every i in 0..count { vocabulary.finds(entry.spellings[i], entry.unit) }
+
+      vocabulary.add(spelling, entry.unit)
+    }
+
     for prefix in entry.prefixes {
+      invariant every i in 0..=at { vocabulary.knows(entries[i]) }
+
       prefixed = entry.unit.prefixed(prefix)
       vocabulary.add(prefixed.symbol, prefixed)
     }
@@ -58,16 +74,12 @@ pub fn Vocabulary.find(self, spelling: Str) -> Unit? {
 }
 
 fn Vocabulary.add(edit self, spelling: Str, unit: Unit) fails VocabularyError {
-  // The spelling now stands for this unit, and every other keeps the unit that it had.
-  claim if succeeds {
-    @find(spelling) is some(found)
-      and found.dimension == unit.dimension
-      and found.factor == unit.factor
-      and found.zero == unit.zero
+  claim if succeeds { @finds(spelling, unit) }
+  claim every other: Text {
+    every known: Unit {
+      if (old self).finds(other, known) { @finds(other, known) }
+    }
   }
-
-  claim every key, known in old @units { identical(@units.get(key), known) }
-  claim every known in old @spellings { @spellings.has(known) }
 
   plain = squeezed(spelling)
   if not is_spelling(plain) { fail VocabularyError.bad_spelling(spelling) }
@@ -94,4 +106,17 @@ fn is_spelling(spelling: Str) -> Bool {
 
 fn measures_alike(a: Unit, b: Unit) -> Bool {
   a.dimension == b.dimension and a.factor == b.factor and a.zero == b.zero
+}
+
+spec fn Vocabulary.knows(self, entry: Entry) -> Bool {
+  @finds(entry.unit.symbol, entry.unit)
+    and every spelling in entry.spellings { @finds(spelling, entry.unit) }
+}
+
+spec fn Vocabulary.finds(self, spelling: Str, unit: Unit) -> Bool {
+  opaque
+  @find(spelling) is some(found)
+    and found.dimension == unit.dimension
+    and found.factor == unit.factor
+    and found.zero == unit.zero
 }
