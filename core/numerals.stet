@@ -127,6 +127,8 @@ fn read_digits(digits: Str) -> Integer {
 // Splits the text after the longest unsigned number that it starts with. Once its white space is
 // squeezed, that's something that `Fraction.parse` reads.
 pub fn split_numeral(text: Str) -> (Str, Str)? {
+  claim if result is some(split) { split.1.size < text.size }
+
   rest = try (after_fraction(text) else after_mixed_number(text) else after_decimal(text))
   (text.first_bytes(text.size - rest.size), rest)
 }

@@ -2,11 +2,15 @@
 import unicode
 
 pub fn skip_spaces(text: Str) -> Str {
+  claim result.size <= text.size
+
   unicode.split_prefix_where(text, character => character.is_space()).1
 }
 
 // Removes the first character from the text and returns it. A run of white space is one ' '.
 pub fn next_squeezed(edit text: Str) -> Char? {
+  claim if result is not none { text.size < old text.size }
+
   character = try text.next_char()
   if not character.is_space() { return character }
   text = skip_spaces(text)

@@ -40,6 +40,7 @@ fn is_end_in_line(rest: Str) -> Bool {
 fn Vocabulary.split_amount(self, text: Str, is_end: fn(Str) -> Bool) -> (Amount, Str)
     fails TextError | Incompatible | DivisionByZero | Overflow {
   claim if succeeds { result.0.parts.size > 0 }
+  claim terminates
 
   // The next part starts at `next`, and the sign or separator before it at `lead`.
   var lead = skip_spaces(text)
@@ -69,8 +70,12 @@ fn Vocabulary.split_amount(self, text: Str, is_end: fn(Str) -> Bool) -> (Amount,
 
 // Returns the unit of the longest spelling that no letter follows, and the text after it.
 fn Vocabulary.split_unit(self, text: Str) -> (Unit, Str)? {
+  claim if result is some(split) { split.1.size <= text.size }
+
   var rest = text, written = "", found: (Unit, Str)? = none
   while written.size < @longest and next_squeezed(edit rest) is some(character) {
+    invariant rest.size <= text.size and if found is some(split) { split.1.size <= text.size }
+
     written.push_char(character)
     if not starts_with_char(rest, next => unicode.is_letter(next))
         and @units.get(written) is some(unit) {
