@@ -48,19 +48,12 @@
 - A reading can only be shown in units that share a zero.
 - Printed without a format, a quantity or a reading is exact and in base units.
 - A mixed number's fraction needn't be less than 1, so "1 3/2" is 5/2.
-- The fraction characters are ¼ to ¾ and ⅐ to ⅞. One stands alone, or after a whole number. "−" is a
-  minus only at the start, and not in an exponent.
+- A fraction character stands alone, or after a whole number. "−" is a minus only at the start, and
+  not in an exponent. No space may follow a sign.
 - A number that's parsed alone can have only one plain space inside it. In spellings and in text
-  that a vocabulary reads, any run of Unicode white space counts as one space.
-- A vocabulary knows a unit by its symbol and its other spellings, and a prefixed one by its symbol
-  alone. It refuses a spelling that's empty or "1", has a space at either end or before a digit, or
-  would stand for units that differ in dimension, factor or zero. Digits are 0 to 9.
+  that a vocabulary reads, white space is whatever Unicode says it is. Digits are 0 to 9.
 - "1/4 cup" and "(1/4 cup)" are written alike after a number, so a vocabulary refuses them for units
-  that differ. If equal units share a spelling, looking it up gives the one listed first.
-- Text is a sign and then parts, of one dimension and in strictly descending units, or else a number
-  by itself. No space may follow the sign. A reading's units have to share a zero.
-- At the start of a line, an amount has to end at a space, a comma or the line's end, and a number
-  that comes next has to begin another part.
+  that differ. If equal units are written alike, a lookup gives the one that was listed first.
 - Text with several faults is refused for the first from the left, and a part's dimension is checked
   before its order. A reading's zeros, and then the final amount's size, are checked last.
 - What follows a number in place of a spelling is an unknown unit, unless it starts with a digit, a

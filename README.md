@@ -1,12 +1,12 @@
 # quantities
 A Stet package for arithmetic on quantities in dimensions and units that you declare. Amounts and
 factors are exact fractions, a reading of 20 °C is kept apart from a rise of 20 °C, and amounts can
-be shown in mixed units such as feet and inches.
+be shown in mixed units such as feet and inches, and read from text.
 
 Add it to your project with `stet add PATH/TO/THIS/FOLDER lab/quantities`, and then:
 
 ```stet
-import lab/quantities { Format, Fraction, Quantity, Reading, Style, Unit }
+import lab/quantities { Entry, Format, Fraction, Quantity, Reading, Style, Unit, Vocabulary }
 
 const meter = Unit.base("length", "m")
 const inch = meter.derive("in", Fraction.parse("0.0254"))
@@ -15,6 +15,12 @@ const foot = inch.derive("ft", Fraction(12))
 const kelvin = Unit.base("temperature", "K")
 const celsius = kelvin.derive("°C", Fraction(1), zero: Fraction.parse("273.15"))
 const fahrenheit = celsius.derive("°F", Fraction(5, 9), zero: Fraction(-160, 9))
+
+const vocabulary = Vocabulary([
+  Entry { unit: foot, spellings: ["feet", "'"] },
+  Entry { unit: inch, spellings: ["inches", "\""] },
+  Entry { unit: celsius },
+])
 
 fn main() {
   height = Quantity(Fraction.parse("1.82"), meter)
@@ -32,6 +38,10 @@ fn main() {
   _ = height.add(rise) catch e {
     Console.print("{e}")  // length (m) is incompatible with temperature (K)
   }
+
+  Console.print("{vocabulary.parse_quantity("5 feet 11½ in").amount_in(inch)}")  // 143/2
+  (sensed, rest) = vocabulary.parse_leading_reading("−40 °C probe 4")
+  Console.print("{sensed.amount_in(fahrenheit)} at {rest}")  // -40 at probe 4
 }
 ```
 
@@ -40,13 +50,14 @@ demo/ has a recipe scaler and a sensor logger. Run one with `stet run demo/recip
 ## What's in it
 | Type | Make one with | It has |
 |-|-|-|
-| `Fraction` | `Fraction(5, 9)`, `from_big`, `from_float`, or `parse` of "0.3048", "1.6e-19", "5/9" or "1 1/2" | `add sub mul div pow neg abs compare sign is_whole to_float` |
+| `Fraction` | `Fraction(5, 9)`, `from_big`, `from_float`, or `parse` of "0.3048", "1.6e-19", "5/9", "1 1/2" or "−2⅜" | `add sub mul div pow neg abs compare sign is_whole to_float` |
 | `Unit` | `Unit.base(dimension_name, symbol)`, which declares a base dimension, or `Unit.one()` for plain numbers | `derive prefixed named mul div pow factor_to` |
 | `Prefix` | `Prefix { symbol: "k", factor: Fraction(1000) }` | |
 | `Dimension` | the `dimension` of a unit, quantity or reading | `mul div pow exponent is_scalar base_symbol` |
 | `Quantity` | `Quantity(amount, unit)` | `amount_in add sub compare neg abs scale mul div pow` |
 | `Reading` | `Reading(amount, unit)` | `amount_in compare`, `sub` of a reading, `add` of a quantity, `Reading.mean` |
 | `Format` | `Format(units, style)`, with the largest unit first | `text reading_text`, and `parts reading_parts` for your own wording |
+| `Vocabulary` | `Vocabulary(entries)`, each an `Entry { unit, spellings, prefixes }` | `find parse_quantity parse_reading parse_leading_quantity parse_leading_reading` |
 
 - **Units.** In `parent.derive(symbol, factor, zero)`, the new unit is `factor` parents, and `zero`
   is what the parent reads when the new unit reads 0. Only readings use the zero. Give an irrational
@@ -60,8 +71,37 @@ demo/ has a recipe scaler and a sensor logger. Run one with `stet run demo/recip
 - **Style.** `step` is how much of the last unit to round to (1), `rounding` is any `Round`
   (`:half_up`), and `notation` is `:decimal` or `:fraction`. `show_zeros`, `gap` and `separator` set
   the layout. Each larger unit has to be a whole number of steps.
-- **Failures** are `Incompatible`, `Overflow`, `DivisionByZero`, `NotANumber`, `FactorNotPositive`
-  and `FormatError`. `Fraction(n, 0)` panics as `n / 0` does, so use `div` for a divisor from outside.
+- **Failures** are `Incompatible`, `Overflow`, `DivisionByZero`, `NotANumber`, `FactorNotPositive`,
+  `FormatError`, `VocabularyError` and `TextError`. `Fraction(n, 0)` panics as `n / 0` does, so use
+  `div` for a divisor from outside.
+
+## Reading text
+- **A vocabulary** knows each unit by its symbol and any other `spellings`, and each of its prefixed
+  units by its symbol alone. Case matters, and a compound such as m/s^2 has to be listed. Making one
+  fails with `:ambiguous` for a spelling that would stand for units that differ in dimension, factor
+  or zero. It fails with `:bad_spelling` for one that's empty or "1", or has a space at either end or
+  before a digit. In spellings and text, any run of white space counts as one space.
+- **Text** is an optional sign, which covers every part, and then parts that are each a number and a
+  spelling, as in `-5'11"` or "1 cup + 2 tbsp". One "+" or "," may stand between parts. They need one
+  dimension and strictly descending units, but needn't be carried. A reading's units have to share a
+  zero, which is applied once. A number by itself is a plain number.
+- **Numbers** are those of `Fraction.parse`, which include the fraction characters ¼ to ¾ and ⅐ to ⅞.
+  The longest number is taken, and then the longest spelling that no letter directly follows. So a
+  spelling that starts with a digit, a point or a fraction character goes in parentheses: "3 1/4 cup"
+  is 13/4 cup, and "3 (1/4 cup)" is 3/4 cup.
+- **The start of a line** is read by the `parse_leading_` calls, which also return the rest, unchanged
+  but for leading spaces. The amount has to end at a space, a comma or the line's end, and a number
+  that comes next has to begin another part. So "2-3 cups" and "1,500 g flour" are refused. But words
+  aren't understood: "2 to 3 cups" is 2, and the rest is "to 3 cups". An unlisted unit after the first
+  number is just such a word, so check the dimension that you get.
+- **Failures** are `Incompatible`, `DivisionByZero`, `Overflow` and a `TextError`, which is
+  `:unknown_unit`, `:malformed`, `:out_of_order` or `:different_zeros`. The first two of those quote
+  the piece at fault.
+- **Time** grows with the text's length, and at least with the square of its number of parts. A text
+  can't have more parts than the vocabulary has units of one dimension. With numbers of the largest
+  size, 100 parts take about 0.1 s, and 300 about 2 s.
+- **A format's text reads back** as exactly the rounded amount, unless that overflows, if it has the
+  default gap and separator and the vocabulary lists its units.
 
 ## When you get an `Overflow`
 A call overflows when its exact answer is over the limit. The answer is what would be kept: an
@@ -69,13 +109,14 @@ amount in base units, a unit's factor and zero, a dimension's exponents (which a
 rounded part of a display. So 1e1232 m can be shown to two places, but a third of 1e1233 m can't,
 since 333…3.33 has too large a numerator.
 
-Only three calls can overflow when their answer would fit:
+Only these calls can overflow when their answer would fit:
 - `Reading.mean`, if the sum of the first few readings has a denominator over the limit. A large sum
   does no harm.
 - `Format(units, style)`, if one step in base units is over the limit, or the number of steps in a
   unit before the last is.
 - `Fraction.parse`, if a number in "a/b" or "a b/c" has more than 4,096 digits, not counting
   leading zeros.
+- Reading text, if one of its numbers overflows when it's parsed alone, as in "1e1234 mm".
 
 ## What's proved
 - Adding, subtracting, comparing, converting, averaging or showing fails with `Incompatible` exactly
@@ -85,7 +126,8 @@ Only three calls can overflow when their answer would fit:
 - A base unit has factor 1 and zero 0. A derived or prefixed unit has exactly the factor and zero that
   its declaration gives, and a derived one has its symbol. A product, quotient or power of units has
   an exact factor, and zero 0.
-- `Overflow` is reported only as the section above says, apart from parsing, which isn't proved.
+- `Overflow` is reported only as the section above says, apart from parsing and making a
+  vocabulary, which aren't proved.
 - Quantities and readings compare by their amounts in base units. Two that were made in the same
   unit compare as their numbers do.
 - If two readings have a difference, adding it back always succeeds and restores the reading.
@@ -99,9 +141,15 @@ Only three calls can overflow when their answer would fit:
   before it, and zero is never negative.
 - A format's text is those parts: the sign, and then each part's exact number and symbol, in order.
   Only zeros are left out, as the style says. So it never reads 5 ft 12 in.
-- In that text, a symbol never starts with a digit or a point, which could be read as part of its
-  number. It gets parentheses, as in "3 (1/4 cup)". Choosing a gap, a separator and symbols that
-  keep one part from running into the next is up to you.
+- In that text, a symbol never starts with a digit, a point or a fraction character, which could be
+  read as part of its number. It gets parentheses, as in "3 (1/4 cup)". Choosing a gap, a separator
+  and symbols that keep one part from running into the next is up to you.
+- If a vocabulary is made, looking up a listed unit's symbol or other spelling gives a unit of that
+  dimension, factor and zero. Prefixed symbols, and which vocabularies are refused, are only tested.
+- The parts that are found in a text are accepted exactly when they have one dimension and descend,
+  and for a reading share a zero. Their sum is exact, has one sign, takes the zero once for a reading
+  and never for a quantity, and overflows only if it's over the limit. The search for parts always
+  ends. That it finds the right ones, and that they're what is summed, is only tested.
 
 The proofs take the claims of Stet's `big` and standard libraries as given, and are about calls that
 return. A few internal assumptions, such as that a gcd is positive, are checked at run time, as is
@@ -111,4 +159,5 @@ test/from_a_program.sh checks that it refuses to mix them.
 Only tested: that `max_bits` is 4,096, the default style, parsing, floats, whether the last part is
 written as a decimal or a fraction and to how many places, the symbols of prefixed and compound
 units, which `FormatError` a bad format gets, what a failure holds and says, and how values print
-without a format.
+without a format. So are that a format's text reads back, that no piece of a text is dropped, that no
+text panics, and the rest of a line. Reading is compared with a slow model, in tests/model.tests.

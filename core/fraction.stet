@@ -11,7 +11,7 @@ import ./spaces { skip_spaces }
 pub const max_bits = 4096
 
 // An exact answer needed more than `max_bits`, or a dimension's exponent didn't fit in an Int.
-// README.md lists the three calls that also limit a number on the way to their answer.
+// README.md lists the calls that also limit a number on the way to their answer.
 pub data Overflow {}
 
 Overflow is Shown {
