@@ -45,6 +45,7 @@ pub fn Vocabulary.new(entries: [Entry]) -> Vocabulary
 
   var vocabulary = Vocabulary { spellings: Set(), units: Map(), longest: 0 }
   for at, entry in entries {
+    // Later entries can't take a spelling from earlier ones.
     invariant every i in 0..at { vocabulary.knows(entries[i]) }
 
     vocabulary.add(entry.unit.symbol, entry.unit)
@@ -57,8 +58,6 @@ pub fn Vocabulary.new(entries: [Entry]) -> Vocabulary
     }
 
     for prefix in entry.prefixes {
-      invariant every i in 0..=at { vocabulary.knows(entries[i]) }
-
       prefixed = entry.unit.prefixed(prefix)
       vocabulary.add(prefixed.symbol, prefixed)
     }

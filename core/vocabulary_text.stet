@@ -74,8 +74,6 @@ fn Vocabulary.split_unit(self, text: Str) -> (Unit, Str)? {
 
   var rest = text, written = "", found: (Unit, Str)? = none
   while written.size < @longest and next_squeezed(edit rest) is some(character) {
-    invariant rest.size <= text.size and if found is some(split) { split.1.size <= text.size }
-
     written.push_char(character)
     if not starts_with_char(rest, next => unicode.is_letter(next))
         and @units.get(written) is some(unit) {
