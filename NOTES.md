@@ -1,11 +1,10 @@
 # Notes
 
 ## Open questions
-- At the start of a line, is a signed number "a number that comes next"? Here it is, and no part has
-  its own sign, so "5 ft -3 in" and "2 -3 cups" are refused. Otherwise they'd be read as 5 ft and as
-  2, with the second number left in the rest.
-- Should "5 m/s" have the unknown unit "m/s", if only m is listed? Here it's malformed at "/s", since
-  m is the longest spelling that no letter follows, and reading never goes back.
+- Should a vocabulary know its units' plurals? The ticket for plurals doesn't say. Here it does,
+  prefixed ones too, since "3 cups" has to read back (rule 8). So it's refused for a plural that's
+  ambiguous or a bad spelling, as it is for such a symbol: m with the plural "ms" can't be listed
+  beside the millisecond.
 
 ## Rules that must always hold
 1. I can never add, subtract, compare or convert things of different dimensions.
@@ -23,11 +22,19 @@
 8. What a format shows, with the default gap and separator, reads back as exactly the rounded amount
    shown, in any vocabulary that lists its units. It's refused only if that amount overflows.
 9. Text is read exactly or refused. No piece of it is dropped.
+10. A plural changes only the wording. It changes no conversion, and no number that's shown.
+11. A unit with no plural is always shown by its symbol. The package never guesses a plural.
 
 ## Other rules
 - A base dimension is identified by its name and its base unit's symbol together. So "length" in m
   and "length" in ft are incompatible, and declaring the same pair twice gives the same dimension.
 - Two units may share a symbol, unless they differ and one vocabulary lists both.
+- Giving a plural replaces any earlier one. A prefixed unit has its unit's plural, with the prefix
+  before it as before a symbol. One that's derived, renamed, or a product, quotient or power has none.
+- A format writes a part's symbol if the number shown, without its sign, is more than 0 and at most
+  1. Otherwise it writes the plural, just as it would a symbol. Nothing else writes a plural.
+- `==` compares units' plurals, as it does their symbols. So a vocabulary that lists the cup with no
+  plural, or with another, doesn't list the cup with "cups", and needn't read "3 cups".
 - A factor has to be positive, so a scale that runs backward can't be declared.
 - A prefix keeps its unit's zero. A product, quotient or power of units has the base units' zero,
   so a reading of 20 °C is shown in `celsius.pow(1)` as "293 °C^1".
@@ -42,7 +49,8 @@
   shown as a fraction.
 - A unit whose symbol is "1" or empty is shown as a bare number, wherever it is in a format. Any
   other symbol that starts with a digit, a point or a fraction character is put in parentheses after
-  a number, as in "5 (1/s)", "3 (1/4 cup)" or "3 (½ pint)".
+  a number, as in "5 (1/s)", "3 (1/4 cup)" or "3 (½ pint)". A plural is judged by itself in the same
+  way, so an empty one gives a bare number, and `Unit.one()` with the plural "items" shows "3 items".
 - In a compound symbol, a part that could be misread is put in parentheses, as in "k(m3)" or
   "J/(kg K)". An empty symbol is written as 1 there, as in "m/1".
 - A reading can only be shown in units that share a zero.
@@ -54,6 +62,9 @@
   that a vocabulary reads, white space is whatever Unicode says it is. Digits are 0 to 9.
 - "1/4 cup" and "(1/4 cup)" are written alike after a number, so a vocabulary refuses them for units
   that differ. If equal units are written alike, a lookup gives the one that was listed first.
+- At the start of a line, a signed number is "a number that comes next", and no part has its own
+  sign. So "5 ft -3 in" and "2 -3 cups" are refused.
+- If only m is listed, "5 m/s" is malformed at "/s", and doesn't have the unknown unit "m/s".
 - Text with several faults is refused for the first from the left, and a part's dimension is checked
   before its order. A reading's zeros, and then the final amount's size, are checked last.
 - What follows a number in place of a spelling is an unknown unit, unless it starts with a digit, a
