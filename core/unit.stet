@@ -10,6 +10,7 @@ import ./symbols
 // A reading of x in this unit is x * factor + zero in base units, and a difference is x * factor.
 pub type Unit {
   pub readonly symbol: Text,
+  pub readonly plural: Text? = none,
   pub readonly dimension: Dimension,
   pub readonly factor: Fraction,
   pub readonly zero: Fraction,
@@ -75,7 +76,7 @@ pub fn Unit.derive(self, symbol: Str, factor: Fraction, zero: Fraction = Fractio
   }
 }
 
-// The zero is kept, so a reading of 20,000 m°C is 20 °C.
+// The zero is kept, so a reading of 20,000 m°C is 20 °C. Any plural gets the prefix too.
 pub fn Unit.prefixed(self, prefix: Prefix) -> Unit fails FactorNotPositive | Overflow {
   claim (fails FactorNotPositive) == (prefix.factor.top() <= 0)
   claim if prefix.factor.top() > 0 { succeeds == product_fits(prefix.factor, @factor) }
@@ -88,16 +89,19 @@ pub fn Unit.prefixed(self, prefix: Prefix) -> Unit fails FactorNotPositive | Ove
   proof value_fits(@zero, top, bottom)
   unit = @derive(symbols.prefixed(prefix.symbol, @symbol), prefix.factor)
   proof same_value(unit.zero, @zero, top, bottom)
-  unit
+  Unit { ..unit, plural: @plural.map(plural => symbols.prefixed(prefix.symbol, plural)) }
 }
 
-// Returns the same unit under another symbol.
+// Returns the same unit under another symbol, and with no plural.
 pub fn Unit.named(self, symbol: Str) -> Unit {
   claim result.symbol == symbol and identical(result.dimension, @dimension)
   claim result.factor == @factor and result.zero == @zero
 
-  Unit { ..self, symbol }
+  Unit { ..self, symbol, plural: none }
 }
+
+// Returns the same unit with a plural, such as "cups" or "feet", in place of any earlier one.
+pub fn Unit.with_plural(self, plural: Str) -> Unit { Unit { ..self, plural } }
 
 // A product, quotient or power uses only its units' sizes, so J/°C is the same size as J/K. Its
 // zero is that of the base units.
