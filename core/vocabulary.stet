@@ -13,7 +13,8 @@ import ./spaces { next_squeezed, skip_spaces, squeezed }
 import ./symbols { starts_like_number }
 import ./unit { FactorNotPositive, Prefix, Unit }
 
-// The unit is known by its symbol and by `spellings`, and each prefixed unit by its symbol alone.
+// The unit is known by its symbol, any plural and `spellings`. Each prefixed unit is known by its
+// symbol and any plural.
 pub data Entry { unit: Unit, spellings: List<Text> = [], prefixes: List<Prefix> = [] }
 
 pub type VocabularyError =
@@ -48,7 +49,7 @@ pub fn Vocabulary.new(entries: [Entry]) -> Vocabulary
     // Later entries can't take a spelling from earlier ones.
     invariant every i in 0..at { vocabulary.knows(entries[i]) }
 
-    vocabulary.add(entry.unit.symbol, entry.unit)
+    vocabulary.add_unit(entry.unit)
     for count, spelling in entry.spellings {
       invariant every i in 0..at { vocabulary.knows(entries[i]) }
       invariant vocabulary.finds(entry.unit.symbol, entry.unit)
@@ -57,10 +58,7 @@ pub fn Vocabulary.new(entries: [Entry]) -> Vocabulary
       vocabulary.add(spelling, entry.unit)
     }
 
-    for prefix in entry.prefixes {
-      prefixed = entry.unit.prefixed(prefix)
-      vocabulary.add(prefixed.symbol, prefixed)
-    }
+    for prefix in entry.prefixes { vocabulary.add_unit(entry.unit.prefixed(prefix)) }
   }
 
   vocabulary
@@ -70,6 +68,12 @@ pub fn Vocabulary.new(entries: [Entry]) -> Vocabulary
 pub fn Vocabulary.find(self, spelling: Str) -> Unit? {
   plain = squeezed(spelling)
   if @spellings.has(plain) { @units.get(as_written(plain)) } else { none }
+}
+
+// A format may write a unit's symbol or its plural, and either has to read back.
+fn Vocabulary.add_unit(edit self, unit: Unit) fails VocabularyError {
+  @add(unit.symbol, unit)
+  if unit.plural is some(plural) { @add(plural, unit) }
 }
 
 fn Vocabulary.add(edit self, spelling: Str, unit: Unit) fails VocabularyError {

@@ -1,6 +1,9 @@
 // Units that have a plural, such as "cups".
-import quantities { Fraction, Prefix, Quantity, Reading, Unit }
-import ./units { kelvin }
+import quantities {
+  Entry, Fraction, Prefix, Quantity, Reading, TextError, Unit, Vocabulary, VocabularyError,
+}
+import ./units { kelvin, meter, milli, second }
+import ./vocabulary { listing }
 
 const cup = Unit.base("volume", "cup").with_plural("cups")
 const tablespoon = cup.derive("tbsp", Fraction(1, 16))
@@ -50,4 +53,40 @@ test "whatever is printed without a format uses the symbol" {
   expect "{foot}" == "foot" and "{cup.div(foot).mul(gram.pow(2))}" == "(cup/foot)·gram^2"
   expect "{Quantity(Fraction(3), cup)}" == "3 cup"
   expect "{Reading(Fraction(3), foot)}" == "a reading of 36 inch"
+}
+
+test "a vocabulary knows its units' plurals, and their prefixed units'" {
+  vocabulary = Vocabulary([
+    Entry { unit: foot, spellings: ["feet"] },
+    Entry { unit: inch },
+    Entry { unit: gram, prefixes: [kilo] },
+  ])
+  expect vocabulary.find("inches") == inch and vocabulary.find("kilograms") == gram.prefixed(kilo)
+  expect vocabulary.parse_quantity("2 kilograms 5 grams") == Quantity(Fraction(2005), gram)
+
+  // The word needn't agree with its number, and a failure names the symbol.
+  expect vocabulary.parse_quantity("5 foot 1 inches") == Quantity(Fraction(61), inch)
+  expect vocabulary.parse_quantity("2 inches 5 feet") fails TextError.out_of_order("foot")
+}
+
+test "a vocabulary never guesses a plural" {
+  expect listing([cup.named("cup")]).parse_quantity("3 cups") fails TextError.unknown_unit("cups")
+}
+
+test "a vocabulary refuses a plural that stands for another unit too" {
+  expect listing([cup, foot.with_plural("cups")]) fails VocabularyError.ambiguous("cups")
+  expect Vocabulary([
+    Entry { unit: meter.with_plural("ms") },
+    Entry { unit: second, prefixes: [milli] },
+  ]) fails VocabularyError.ambiguous("ms")
+  expect Vocabulary([
+    Entry { unit: foot.named("kilograms") },
+    Entry { unit: gram, prefixes: [kilo] },
+  ]) fails VocabularyError.ambiguous("kilograms")
+  expect listing([foot.with_plural("foot"), cup, cup.named("c").with_plural("cups")]) succeeds
+}
+
+test "a vocabulary refuses a plural that could be misread" {
+  plural = each("", "1", " cups", "cups ", "cups 2")
+  expect listing([cup.with_plural(plural)]) fails VocabularyError.bad_spelling(plural)
 }
