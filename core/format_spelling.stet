@@ -17,14 +17,21 @@ spec fn Format.spells(self, parts: Parts, text: [u8]) -> Bool {
 }
 
 // Whether these are the pieces for the first `count` parts, in order. Each is its part's exact
-// number, with that part's unit.
+// number, with the word that it calls for.
 spec fn Format.are_pieces(self, parts: Parts, pieces: [Text], count: Int) -> Bool {
   if count <= 0 or count > parts.amounts.size or count > @units.size { return pieces.is_empty() }
   at = count - 1
   if not @is_shown(parts, at) { return @are_pieces(parts, pieces, at) }
+  amount = parts.amounts[at]
   pieces.size > 0
-    and is_piece(pieces[pieces.size - 1], parts.amounts[at], suffix(@style.gap, @units[at].symbol))
+    and is_piece(pieces[pieces.size - 1], amount, suffix(@style.gap, due_word(amount, @units[at])))
     and @are_pieces(parts, pieces[..pieces.size - 1], at)
+}
+
+// The symbol if the number is more than 0 and at most 1, or if there's no plural.
+spec fn due_word(amount: Fraction, unit: Unit) -> [u8] {
+  if 0 < amount.top() <= amount.bottom() { return unit.symbol }
+  if unit.plural is some(plural) { plural } else { unit.symbol }
 }
 
 // A zero is left out, unless zeros are asked for or there'd be nothing else to show.

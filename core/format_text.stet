@@ -44,10 +44,17 @@ fn Format.write(self, parts: Parts) -> Text {
 
     number = if is_last { @style.last_number(amount) } else { "{amount}" }
     prove is_numeral(number, amount)
-    pieces.push(label(number, @style.gap, @units[i].symbol))
+    pieces.push(label(number, @style.gap, word_for(amount, @units[i])))
   }
 
   "{if parts.is_negative { "-" } else { "" }}{pieces.join(@style.separator)}"
+}
+
+// Chooses as English does, in "0 cups", "1/2 cup", "1 cup" and "1 1/4 cups". A part has no sign.
+fn word_for(amount: Fraction, unit: Unit) -> Str {
+  plural = unit.plural else return unit.symbol
+  is_singular = amount.sign() > 0 and amount.numerator.compare(amount.denominator) <= 0
+  if is_singular { unit.symbol } else { plural }
 }
 
 fn Style.last_number(self, amount: Fraction) -> Text {

@@ -1,7 +1,9 @@
 // Units that have a plural, such as "cups".
 import quantities {
-  Entry, Fraction, Prefix, Quantity, Reading, TextError, Unit, Vocabulary, VocabularyError,
+  Entry, Format, FormatError, Fraction, Notation, Prefix, Quantity, Reading, Style, TextError, Unit,
+  Vocabulary, VocabularyError,
 }
+import ./text { show }
 import ./units { kelvin, meter, milli, second }
 import ./vocabulary { listing }
 
@@ -55,6 +57,85 @@ test "whatever is printed without a format uses the symbol" {
   expect "{Reading(Fraction(3), foot)}" == "a reading of 36 inch"
 }
 
+test "a number that's more than 0 and at most 1 gets the symbol, and any other the plural" {
+  quarters = Format([cup], Style { step: Fraction(1, 4), notation: :fraction })
+  expect ["3", "1", "1/2", "5/4", "0", "-1", "-3"].map(amount => show(quarters, amount, cup))
+    == ["3 cups", "1 cup", "1/2 cup", "1 1/4 cups", "0 cups", "-1 cup", "-3 cups"]
+}
+
+test "the word goes by the number that's shown, and not by the amount before rounding" {
+  tenths = Format([cup], Style { step: Fraction(1, 10) })
+  expect ["0.04", "0.5", "1.04", "1.05"].map(amount => show(tenths, amount, cup))
+    == ["0.0 cups", "0.5 cup", "1.0 cup", "1.1 cups"]
+
+  tiny = Fraction(2).pow(-4095)
+  finest = Format([cup], Style { step: tiny })
+  expect finest.text(Quantity(Fraction(1).add(tiny), cup)).ends_with("5 cups")
+  expect finest.text(Quantity(tiny, cup)).ends_with("5 cup")
+}
+
+test "each part has its own word" {
+  expect ["71", "13", "23.6"].map(amount => show(Format([foot, inch]), amount, inch))
+    == ["5 feet 11 inches", "1 foot 1 inch", "2 feet"]
+
+  with_zeros = Format([foot, inch], Style { show_zeros: true })
+  expect show(with_zeros, "24", inch) == "2 feet 0 inches"
+  expect show(with_zeros, "1", inch) == "0 feet 1 inch"
+  expect show(Format([cup, tablespoon]), "35", tablespoon) == "2 cups 3 tbsp"
+}
+
+test "a reading is worded as a quantity is" {
+  format = Format([degree])
+  expect ["293.15", "274.15", "273.15"].map(
+    amount => format.reading_text(Reading(Fraction.parse(amount), kelvin))
+  ) == ["20 degrees", "1 degree", "0 degrees"]
+  expect show(format, "1", kelvin) == "1 degree"
+}
+
+test "of the units that are made from another, only a prefixed one is shown with a plural" {
+  kilograms = Format([gram.prefixed(kilo)])
+  expect show(kilograms, "2000", gram) == "2 kilograms"
+  expect show(kilograms, "1000", gram) == "1 kilogram"
+  expect show(Format([cup.named("c")]), "4", cup) == "4 c"
+  expect show(Format([cup.derive("pint", Fraction(2))]), "4", cup) == "2 pint"
+  expect show(Format([foot.pow(2)]), "3", foot.pow(2)) == "3 foot^2"
+}
+
+test "a plural is written after its number as a symbol would be" {
+  scoop = cup.derive("1/4 cup", Fraction(1, 4)).with_plural("1/4 cups")
+  expect show(Format([scoop]), "3/4", cup) == "3 (1/4 cups)"
+  expect show(Format([cup.with_plural("cupfuls")]), "2", cup) == "2 cupfuls"
+
+  // The symbol has no say in whether the plural is bare or in parentheses.
+  words: List<Text> = ["cups", "½ pints", ".5 l", "1", ""]
+  (symbol, plural, style) = (each(words), each(words), Style { gap: each("", " ", "_") })
+  expect show(Format([cup.named(symbol).with_plural(plural)], style), "3", cup)
+    == show(Format([cup.named(plural)], style), "3", cup)
+}
+
+test "a format's failures name the symbol" {
+  expect Format([inch, foot]) fails FormatError.not_descending("foot")
+  expect Format([foot, inch], Style { step: Fraction(5) }) fails FormatError.not_whole_steps("foot")
+}
+
+type Positive = u8 where it > 0
+
+test "a display differs from one without plurals only in its words" (
+  top: i8,
+  bottom: Positive,
+  per_inch: Positive,
+  notation: Notation,
+  rounding: Round,
+  show_zeros: Bool,
+) {
+  style = Style { step: Fraction(1, per_inch), notation, rounding, show_zeros }
+  (worded, plain) =
+    (Format([foot, inch], style), Format([foot.named("foot"), inch.named("inch")], style))
+  length = Quantity(Fraction(top, bottom), foot)
+  expect worded.parts(length) == plain.parts(length)
+  expect worded.text(length).replace("feet", "foot").replace("inches", "inch") == plain.text(length)
+}
+
 test "a vocabulary knows its units' plurals, and their prefixed units'" {
   vocabulary = Vocabulary([
     Entry { unit: foot, spellings: ["feet"] },
@@ -67,6 +148,19 @@ test "a vocabulary knows its units' plurals, and their prefixed units'" {
   // The word needn't agree with its number, and a failure names the symbol.
   expect vocabulary.parse_quantity("5 foot 1 inches") == Quantity(Fraction(61), inch)
   expect vocabulary.parse_quantity("2 inches 5 feet") fails TextError.out_of_order("foot")
+}
+
+test "a plural that a format shows reads back" {
+  scoop = cup.derive("1/4 cup", Fraction(1, 4)).with_plural("1/4 cups")
+  vocabulary = Vocabulary([
+    Entry { unit: cup, prefixes: [kilo] },
+    Entry { unit: scoop, prefixes: [kilo] },
+    Entry { unit: tablespoon },
+  ])
+  format = Format([cup.prefixed(kilo), scoop.prefixed(kilo), cup, scoop, tablespoon])
+  text = "2 kilocups 2 kilo(1/4 cups) 3 cups 3 (1/4 cups) 2 tbsp"
+  expect show(format, "2503 7/8", cup) == text
+  expect vocabulary.parse_quantity(text) == Quantity(Fraction.parse("2503 7/8"), cup)
 }
 
 test "a vocabulary never guesses a plural" {

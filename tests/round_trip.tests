@@ -1,5 +1,5 @@
-// What a format shows has to read back as exactly the rounded amount, whatever its symbols are and
-// whatever else the vocabulary lists.
+// What a format shows has to read back as exactly the rounded amount, whatever its symbols and
+// plurals are and whatever else the vocabulary lists.
 import quantities { Format, Fraction, Notation, Overflow, Quantity, Reading, Style, Unit }
 import random
 import ./units { celsius, foot, inch, meter }
@@ -14,14 +14,24 @@ test "a symbol in parentheses reads back" {
 // These could run into a number, a separator or another symbol.
 const fragments = "mme1203./½⅞()+,-−  \u{a0}".char_list()
 
-// Adds a unit under an awkward symbol that the vocabulary accepts. Some extend an earlier symbol.
-fn add_awkward(edit units: List<Unit>, unit: Unit, edit rng: random.Rng) {
+// Some of these extend the symbol or the plural of an earlier unit.
+fn awkward_word(units: [Unit], edit rng: random.Rng) -> Text {
+  earlier = units.map(unit => unit.symbol) + units.filter_map(unit => unit.plural)
+  var word = if rng.below(2) == 0 { rng.choice(earlier) else "" } else { "" }
+  for _ in 0..=rng.below(3) { word.push_char(fragments[rng.below(fragments.size)]) }
+  if rng.below(8) == 0 { "({word})" } else { word }
+}
+
+// Adds a unit under an awkward symbol, and perhaps a plural, that the vocabulary accepts.
+fn add_awkward(edit units: List<Unit>, unit: Unit, has_plural: Bool, edit rng: random.Rng) {
   loop {
-    var symbol = if rng.below(2) == 0 { rng.choice(units)?.symbol else "" } else { "" }
-    for _ in 0..=rng.below(3) { symbol.push_char(fragments[rng.below(fragments.size)]) }
-    if rng.below(8) == 0 { symbol = "({symbol})" }
-    _ = listing(units + [unit.named(symbol)]) catch _ { continue }
-    units.push(unit.named(symbol))
+    var awkward = unit.named(awkward_word(units, edit rng))
+    if has_plural {
+      awkward = awkward.with_plural(awkward_word(units + [awkward], edit rng))
+    }
+
+    _ = listing(units + [awkward]) catch _ { continue }
+    units.push(awkward)
     return
   }
 }
@@ -36,9 +46,11 @@ test "what a format shows reads back" (
   rounding: Round,
   show_zeros: Bool,
 ) {
+  uses_plurals = each(false, true)
   var rng = random.new(seed), units = List<Unit>()
   for size in [60, 12, 1, 7, 7, 7, 7, 7] {
-    add_awkward(edit units, celsius.derive("u", Fraction(size, 3)), edit rng)
+    has_plural = uses_plurals and rng.below(4) > 0
+    add_awkward(edit units, celsius.derive("u", Fraction(size, 3)), has_plural, edit rng)
   }
 
   vocabulary = listing(units)

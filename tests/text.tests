@@ -1,7 +1,7 @@
 import quantities { Format, Fraction, Notation, Quantity, Reading, Style, Unit }
 import ./units { celsius, fahrenheit, foot, hour, inch, meter, minute, second }
 
-fn show(format: Format, amount: Str, unit: Unit) -> Text {
+pub fn show(format: Format, amount: Str, unit: Unit) -> Text {
   format.text(Quantity(Fraction.parse(amount), unit))
 }
 
