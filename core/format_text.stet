@@ -52,6 +52,9 @@ fn Format.write(self, parts: Parts) -> Text {
 
 // Chooses as English does, in "0 cups", "1/2 cup", "1 cup" and "1 1/4 cups". A part has no sign.
 fn word_for(amount: Fraction, unit: Unit) -> Str {
+  proved require amount.top() >= 0
+  claim result == due_word(amount, unit)
+
   plural = unit.plural else return unit.symbol
   is_singular = amount.sign() > 0 and amount.numerator.compare(amount.denominator) <= 0
   if is_singular { unit.symbol } else { plural }

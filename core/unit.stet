@@ -38,6 +38,7 @@ pub data Prefix { symbol: Text, factor: Fraction }
 pub fn Unit.base(dimension_name: Str, symbol: Str) -> Unit {
   claim result.symbol == symbol and result.dimension.is_base(dimension_name, symbol)
   claim result.factor.is_integer(1) and result.zero.is_integer(0)
+  claim result.plural is none
 
   dimension = Dimension.base(dimension_name, symbol)
   Unit { symbol, dimension, factor: Fraction(1), zero: Fraction(0) }
@@ -47,6 +48,7 @@ pub fn Unit.base(dimension_name: Str, symbol: Str) -> Unit {
 pub fn Unit.one() -> Unit {
   claim every base: BaseDimension { result.dimension.exponent(base) == 0 }
   claim result.factor.is_integer(1) and result.zero.is_integer(0)
+  claim result.plural is none
 
   Unit { symbol: "1", dimension: Dimension.scalar(), factor: Fraction(1), zero: Fraction(0) }
 }
@@ -66,6 +68,7 @@ pub fn Unit.derive(self, symbol: Str, factor: Fraction, zero: Fraction = Fractio
 
   claim if succeeds { result.factor.is_product(factor, @factor) }
   claim if succeeds { result.zero.is_multiply_add(zero, @factor, @zero) }
+  claim if succeeds { result.plural is none }
 
   if factor.sign() <= 0 { fail FactorNotPositive { symbol, factor } }
   Unit {
@@ -81,6 +84,7 @@ pub fn Unit.prefixed(self, prefix: Prefix) -> Unit fails FactorNotPositive | Ove
   claim (fails FactorNotPositive) == (prefix.factor.top() <= 0)
   claim if prefix.factor.top() > 0 { succeeds == product_fits(prefix.factor, @factor) }
   claim if succeeds { identical(result.dimension, @dimension) }
+  claim if succeeds { (result.plural is none) == (@plural is none) }
   claim if succeeds {
     result.factor.is_product(prefix.factor, @factor) and result.zero == @zero
   }
@@ -96,12 +100,19 @@ pub fn Unit.prefixed(self, prefix: Prefix) -> Unit fails FactorNotPositive | Ove
 pub fn Unit.named(self, symbol: Str) -> Unit {
   claim result.symbol == symbol and identical(result.dimension, @dimension)
   claim result.factor == @factor and result.zero == @zero
+  claim result.plural is none
 
   Unit { ..self, symbol, plural: none }
 }
 
 // Returns the same unit with a plural, such as "cups" or "feet", in place of any earlier one.
-pub fn Unit.with_plural(self, plural: Str) -> Unit { Unit { ..self, plural } }
+pub fn Unit.with_plural(self, plural: Str) -> Unit {
+  claim result.plural == plural
+  claim result.symbol == @symbol and identical(result.dimension, @dimension)
+  claim result.factor == @factor and result.zero == @zero
+
+  Unit { ..self, plural }
+}
 
 // A product, quotient or power uses only its units' sizes, so J/°C is the same size as J/K. Its
 // zero is that of the base units.
@@ -109,6 +120,7 @@ pub fn Unit.mul(self, other: Unit) -> Unit fails Overflow {
   claim succeeds
     == (@dimension.product_fits(other.dimension, 1) and product_fits(@factor, other.factor))
   claim if succeeds { result.dimension.is_product(@dimension, other.dimension, 1) }
+  claim if succeeds { result.plural is none }
   claim if succeeds {
     result.factor.is_product(@factor, other.factor) and result.zero.is_integer(0)
   }
@@ -125,6 +137,7 @@ pub fn Unit.div(self, other: Unit) -> Unit fails Overflow {
   claim succeeds
     == (@dimension.product_fits(other.dimension, -1) and quotient_fits(@factor, other.factor))
   claim if succeeds { result.dimension.is_product(@dimension, other.dimension, -1) }
+  claim if succeeds { result.plural is none }
   claim if succeeds {
     result.factor.is_quotient(@factor, other.factor) and result.zero.is_integer(0)
   }
@@ -140,6 +153,7 @@ pub fn Unit.div(self, other: Unit) -> Unit fails Overflow {
 pub fn Unit.pow(self, exponent: Int) -> Unit fails Overflow {
   claim succeeds == (@dimension.power_fits(exponent) and power_fits(@factor, exponent))
   claim if succeeds { result.dimension.is_power(@dimension, exponent) }
+  claim if succeeds { result.plural is none }
   claim if succeeds {
     result.factor.is_power(@factor, exponent) and result.zero.is_integer(0)
   }

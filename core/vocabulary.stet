@@ -52,7 +52,7 @@ pub fn Vocabulary.new(entries: [Entry]) -> Vocabulary
     vocabulary.add_unit(entry.unit)
     for count, spelling in entry.spellings {
       invariant every i in 0..at { vocabulary.knows(entries[i]) }
-      invariant vocabulary.finds(entry.unit.symbol, entry.unit)
+      invariant vocabulary.knows_unit(entry.unit)
       invariant every i in 0..count { vocabulary.finds(entry.spellings[i], entry.unit) }
 
       vocabulary.add(spelling, entry.unit)
@@ -72,6 +72,13 @@ pub fn Vocabulary.find(self, spelling: Str) -> Unit? {
 
 // A format may write a unit's symbol or its plural, and either has to read back.
 fn Vocabulary.add_unit(edit self, unit: Unit) fails VocabularyError {
+  claim if succeeds { @knows_unit(unit) }
+  claim every other: Text {
+    every known: Unit {
+      if (old self).finds(other, known) { @finds(other, known) }
+    }
+  }
+
   @add(unit.symbol, unit)
   if unit.plural is some(plural) { @add(plural, unit) }
 }
@@ -112,8 +119,11 @@ fn measures_alike(a: Unit, b: Unit) -> Bool {
 }
 
 spec fn Vocabulary.knows(self, entry: Entry) -> Bool {
-  @finds(entry.unit.symbol, entry.unit)
-    and every spelling in entry.spellings { @finds(spelling, entry.unit) }
+  @knows_unit(entry.unit) and every spelling in entry.spellings { @finds(spelling, entry.unit) }
+}
+
+spec fn Vocabulary.knows_unit(self, unit: Unit) -> Bool {
+  @finds(unit.symbol, unit) and if unit.plural is some(plural) { @finds(plural, unit) }
 }
 
 spec fn Vocabulary.finds(self, spelling: Str, unit: Unit) -> Bool {
