@@ -4,7 +4,7 @@ import quantities { Format, Fraction, Quantity, Style, Unit }
 const milliliter = Unit.base("volume", "ml")
 const teaspoon = milliliter.derive("tsp", Fraction.parse("4.92892159375"))
 const tablespoon = teaspoon.derive("tbsp", Fraction(3))
-const cup = tablespoon.derive("cup", Fraction(16))
+const cup = tablespoon.derive("cup", Fraction(16)).with_plural("cups")
 
 const gram = Unit.base("mass", "g")
 const pound = gram.derive("lb", Fraction.parse("453.59237"))

@@ -6,7 +6,7 @@ test "the recipe is scaled into kitchen measures" {
   expect code == 0
   expect stdout.out.utf8_lossy().lines() == [
     "Pancakes for 10",
-    "milk: 3 cup + 2 tbsp",
+    "milk: 3 cups + 2 tbsp",
     "sugar: 5 tbsp",
     "vanilla: 2 1/2 tsp",
     "flour: 15 1/2 oz",
