@@ -9,16 +9,21 @@ import unicode
 import ./units { celsius, foot, inch, kelvin, meter }
 import ./vocabulary { listing }
 
-// Each unit, with the way that it's written after a number.
+const worded_foot = foot.with_plural("fts")
+const half_inch = inch.derive("½ in", Fraction(1, 2)).with_plural("½ ins")
+
+// Each unit, with each way that it's written after a number.
 const written: List<(Text, Unit)> = [
   ("m", meter),
   ("m2", meter.pow(2).named("m2")),
-  ("ft", foot),
+  ("ft", worded_foot),
+  ("fts", worded_foot),
   ("'", foot.named("'")),
   ("in", inch),
   ("m in", inch.derive("m in", Fraction(3))),
   ("e", inch.derive("e", Fraction(1, 7))),
-  ("(½ in)", inch.derive("½ in", Fraction(1, 2))),
+  ("(½ in)", half_inch),
+  ("(½ ins)", half_inch),
   ("°C", celsius),
   ("m°C", celsius.derive("m°C", Fraction(1, 1000))),
   ("cK", kelvin.derive("cK", Fraction(1, 100))),
