@@ -29,10 +29,6 @@
 - A base dimension is identified by its name and its base unit's symbol together. So "length" in m
   and "length" in ft are incompatible, and declaring the same pair twice gives the same dimension.
 - Two units may share a symbol, unless they differ and one vocabulary lists both.
-- Giving a plural replaces any earlier one. A prefixed unit has its unit's plural, with the prefix
-  before it as before a symbol. One that's derived, renamed, or a product, quotient or power has none.
-- A format writes a part's symbol if the number shown, without its sign, is more than 0 and at most
-  1. Otherwise it writes the plural, just as it would a symbol. Nothing else writes a plural.
 - `==` compares units' plurals, as it does their symbols. So a vocabulary that lists the cup with no
   plural, or with another, doesn't list the cup with "cups", and needn't read "3 cups".
 - A factor has to be positive, so a scale that runs backward can't be declared.

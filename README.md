@@ -11,6 +11,7 @@ import lab/quantities { Entry, Format, Fraction, Quantity, Reading, Style, Unit,
 const meter = Unit.base("length", "m")
 const inch = meter.derive("in", Fraction.parse("0.0254"))
 const foot = inch.derive("ft", Fraction(12))
+const cup = Unit.base("volume", "cup").with_plural("cups")
 
 const kelvin = Unit.base("temperature", "K")
 const celsius = kelvin.derive("°C", Fraction(1), zero: Fraction.parse("273.15"))
@@ -28,6 +29,7 @@ fn main() {
   Console.print("{height.amount_in(inch)}")  // 9100/127
   Console.print(Format([foot, inch], eighths).text(height))  // 5 ft 11 5/8 in
   Console.print(Format([foot, inch]).text(height))  // 6 ft
+  Console.print(Format([cup]).text(Quantity(Fraction(3), cup)))  // 3 cups
 
   room = Reading(Fraction(20), celsius)
   rise = room.sub(Reading(Fraction(0), celsius))
@@ -51,7 +53,7 @@ demo/ has a recipe scaler and a sensor logger. Run one with `stet run demo/recip
 | Type | Make one with | It has |
 |-|-|-|
 | `Fraction` | `Fraction(5, 9)`, `from_big`, `from_float`, or `parse` of "0.3048", "1.6e-19", "5/9", "1 1/2" or "−2⅜" | `add sub mul div pow neg abs compare sign is_whole to_float` |
-| `Unit` | `Unit.base(dimension_name, symbol)`, which declares a base dimension, or `Unit.one()` for plain numbers | `derive prefixed named mul div pow factor_to` |
+| `Unit` | `Unit.base(dimension_name, symbol)`, which declares a base dimension, or `Unit.one()` for plain numbers | `derive prefixed named with_plural mul div pow factor_to` |
 | `Prefix` | `Prefix { symbol: "k", factor: Fraction(1000) }` | |
 | `Dimension` | the `dimension` of a unit, quantity or reading | `mul div pow exponent is_scalar base_symbol` |
 | `Quantity` | `Quantity(amount, unit)` | `amount_in add sub compare neg abs scale mul div pow` |
@@ -62,6 +64,12 @@ demo/ has a recipe scaler and a sensor logger. Run one with `stet run demo/recip
 - **Units.** In `parent.derive(symbol, factor, zero)`, the new unit is `factor` parents, and `zero`
   is what the parent reads when the new unit reads 0. Only readings use the zero. Give an irrational
   factor as an approximation, which is then treated as exact.
+- **Plurals.** `unit.with_plural("cups")` gives a unit a plural, in place of any earlier one. The
+  package never guesses one. A format writes a part's symbol if the number shown, without its sign,
+  is more than 0 and at most 1, as in "1/2 cup" and "1.0 cup". Otherwise it writes the plural, as in
+  "1 1/4 cups" and "0 cups", with the gap and parentheses that a symbol would get. Nothing else
+  writes a plural. A prefix goes before it as before a symbol, so "kilo" and "grams" give
+  "kilograms". A unit that's derived, renamed, or a product, quotient or power starts with none.
 - **Readings.** Use a `Reading` for a point on a scale, and a `Quantity` for everything else. Code
   that adds two readings doesn't compile.
 - **Size.** A numerator or denominator can have 4,096 bits (`max_bits`, about 1,233 digits) in
@@ -76,8 +84,9 @@ demo/ has a recipe scaler and a sensor logger. Run one with `stet run demo/recip
   `div` for a divisor from outside.
 
 ## Reading text
-- **A vocabulary** knows each unit by its symbol and any other `spellings`, and each of its prefixed
-  units by its symbol alone. Case matters, and a compound such as m/s^2 has to be listed. Making one
+- **A vocabulary** knows each unit by its symbol, any plural and any other `spellings`, and each of
+  its prefixed units by its symbol and any plural. All of those count as spellings, and none has to
+  agree with its number. Case matters, and a compound such as m/s^2 has to be listed. Making one
   fails with `:ambiguous` for a spelling that would stand for units that differ in dimension, factor
   or zero. It fails with `:bad_spelling` for one that's empty or "1", or has a space at either end or
   before a digit. In spellings and text, any run of white space counts as one space.
@@ -101,7 +110,8 @@ demo/ has a recipe scaler and a sensor logger. Run one with `stet run demo/recip
   can't have more parts than the vocabulary has units of one dimension. With numbers of the largest
   size, 100 parts take about 0.1 s, and 300 about 2 s.
 - **A format's text reads back** as exactly the rounded amount, unless that overflows, if it has the
-  default gap and separator and the vocabulary lists its units.
+  default gap and separator and the vocabulary lists its units. So give a unit its plural before you
+  list it.
 
 ## When you get an `Overflow`
 A call overflows when its exact answer is over the limit. The answer is what would be kept: an
@@ -126,6 +136,8 @@ Only these calls can overflow when their answer would fit:
 - A base unit has factor 1 and zero 0. A derived or prefixed unit has exactly the factor and zero that
   its declaration gives, and a derived one has its symbol. A product, quotient or power of units has
   an exact factor, and zero 0.
+- A unit that's given a plural has that one, and keeps its symbol, dimension, factor and zero. A
+  prefixed unit has a plural exactly when its unit does, and no other new unit has one.
 - `Overflow` is reported only as the section above says, apart from parsing and making a
   vocabulary, which aren't proved.
 - Quantities and readings compare by their amounts in base units. Two that were made in the same
@@ -139,13 +151,16 @@ Only these calls can overflow when their answer would fit:
   shows a reading only if all of its units share a zero.
 - A format's parts add up to the amount after one rounding. No part is as large as one of the unit
   before it, and zero is never negative.
-- A format's text is those parts: the sign, and then each part's exact number and symbol, in order.
+- A format's text is those parts: the sign, and then each part's exact number and word, in order.
   Only zeros are left out, as the style says. So it never reads 5 ft 12 in.
-- In that text, a symbol never starts with a digit, a point or a fraction character, which could be
+- A part's word is its unit's symbol if its number is more than 0 and at most 1, or if the unit has
+  no plural. Otherwise it's the plural.
+- In that text, a word never starts with a digit, a point or a fraction character, which could be
   read as part of its number. It gets parentheses, as in "3 (1/4 cup)". Choosing a gap, a separator
-  and symbols that keep one part from running into the next is up to you.
-- If a vocabulary is made, looking up a listed unit's symbol or other spelling gives a unit of that
-  dimension, factor and zero. Prefixed symbols, and which vocabularies are refused, are only tested.
+  and words that keep one part from running into the next is up to you.
+- If a vocabulary is made, looking up a listed unit's symbol, plural or other spelling gives a unit
+  of that dimension, factor and zero. Prefixed symbols and plurals, and which vocabularies are
+  refused, are only tested.
 - The parts that are found in a text are accepted exactly when they have one dimension and descend,
   and for a reading share a zero. Their sum is exact, has one sign, takes the zero once for a reading
   and never for a quantity, and overflows only if it's over the limit. The search for parts always
@@ -158,6 +173,7 @@ test/from_a_program.sh checks that it refuses to mix them.
 
 Only tested: that `max_bits` is 4,096, the default style, parsing, floats, whether the last part is
 written as a decimal or a fraction and to how many places, the symbols of prefixed and compound
-units, which `FormatError` a bad format gets, what a failure holds and says, and how values print
-without a format. So are that a format's text reads back, that no piece of a text is dropped, that no
-text panics, and the rest of a line. Reading is compared with a slow model, in tests/model.tests.
+units, how a prefixed plural is spelled, which `FormatError` a bad format gets, what a failure holds
+and says, and how values print without a format. So are that a format's text reads back, that no
+piece of a text is dropped, that no text panics, and the rest of a line. Reading is compared with a
+slow model, in tests/model.tests.
