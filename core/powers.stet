@@ -120,8 +120,10 @@ proof fn reciprocal_raised(x: Fraction, reciprocal: Fraction, n: Int) {
   in_lowest_terms(reciprocal, sign * x.bottom(), x.top().abs())
   raised_is_reduced(reciprocal, n)
   power_of_abs(x.top(), n)
+
+  // The two cross products are equal, so their powers are too.
   power_of_product(reciprocal.top(), x.top(), n)
-  power_of_product(x.bottom(), reciprocal.bottom(), n)
+  power_of_product(x.bottom(), reciprocal.bottom(), n)  // This is the other side.
 }
 
 proof fn power_of_abs(a: Int, n: Int) {

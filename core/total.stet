@@ -63,6 +63,7 @@ pub proof fn adds_alike(a: Ratio, b: Ratio, term: Fraction) {
   claim every next: Total {
     if next.ratio().equals(a.plus(term)) { next.ratio().equals(b.plus(term)) }
   } by {
+    // `next` equals the first sum, which equals the second.
     equals_chain(next.ratio(), a.plus(term), b.plus(term))
   }
 
