@@ -138,8 +138,8 @@ Only these calls can overflow when their answer would fit:
   an exact factor, and zero 0.
 - A unit that's given a plural has that one, and keeps its symbol, dimension, factor and zero. A
   prefixed unit has a plural exactly when its unit does, and no other new unit has one.
-- `Overflow` is reported only as the section above says, apart from parsing and making a
-  vocabulary, which aren't proved.
+- `Overflow` is reported only as the section above says. For parsing a number, reading text and
+  making a vocabulary, that's only tested.
 - Quantities and readings compare by their amounts in base units. Two that were made in the same
   unit compare as their numbers do.
 - If two readings have a difference, adding it back always succeeds and restores the reading.
@@ -147,33 +147,40 @@ Only these calls can overflow when their answer would fit:
   does, and the chain's factors multiply to the direct one, whenever no step is refused. A step can
   overflow where the direct conversion wouldn't.
 - A format is accepted exactly when it has units of one dimension in descending order, its step is
-  positive, each larger unit is a whole number of steps, and those sizes are within the limit. It
-  shows a reading only if all of its units share a zero.
+  positive, each larger unit is a whole number of steps, and it doesn't overflow as described above.
+  It shows a reading only if all of its units share a zero.
 - A format's parts add up to the amount after one rounding. No part is as large as one of the unit
   before it, and zero is never negative.
 - A format's text is those parts: the sign, and then each part's exact number and word, in order.
-  Only zeros are left out, as the style says. So it never reads 5 ft 12 in.
+  A part is left out only if it's zero, as the style says. So it never reads 5 ft 12 in.
 - A part's word is its unit's symbol if its number is more than 0 and at most 1, or if the unit has
   no plural. Otherwise it's the plural.
-- In that text, a word never starts with a digit, a point or a fraction character, which could be
-  read as part of its number. It gets parentheses, as in "3 (1/4 cup)". Choosing a gap, a separator
-  and words that keep one part from running into the next is up to you.
-- If a vocabulary is made, looking up a listed unit's symbol, plural or other spelling gives a unit
-  of that dimension, factor and zero. Prefixed symbols and plurals, and which vocabularies are
-  refused, are only tested.
-- The parts that are found in a text are accepted exactly when they have one dimension and descend,
-  and for a reading share a zero. Their sum is exact, has one sign, takes the zero once for a reading
-  and never for a quantity, and overflows only if it's over the limit. The search for parts always
-  ends. That it finds the right ones, and that they're what is summed, is only tested.
+- A word that's empty or "1" isn't written. Any other that starts with a digit, a point or a fraction
+  character gets parentheses, as in "3 (1/4 cup)". That doesn't prove that the text can't be misread,
+  which depends on your gap, separator and words. If the cup's plural is empty, 2 cups and 1/2 tbsp
+  are shown as "2 1/2 tbsp".
+- In a vocabulary, `find` of a listed unit's symbol, plural or other spelling gives a unit of the same
+  dimension, factor and zero. Finding a unit by one of its entry's `prefixes` is only tested.
+- Once a text has been split into parts, they're accepted exactly when they have one dimension and
+  descending units, which for a reading have to share a zero. Their sum is exact, with one sign for
+  all of them, and overflows only if it's over the limit. The zero is applied once to a reading, and
+  never to a quantity.
+- Splitting a text always comes to an end.
+
+The rest of reading text is only tested, partly against a slow model in tests/model.tests. That
+includes getting the right sign, numbers and units, handing them to the proved sum, and returning the
+rest of a line. So it isn't proved that a format's text reads back, that no piece of a text is
+dropped, or that no text panics.
 
 The proofs take the claims of Stet's `big` and standard libraries as given, and are about calls that
 return. A few internal assumptions, such as that a gcd is positive, are checked at run time, as is
 the denominator in `Fraction(n, d)`. The compiler keeps readings and differences apart, and
 test/from_a_program.sh checks that it refuses to mix them.
 
-Only tested: that `max_bits` is 4,096, the default style, parsing, floats, whether the last part is
-written as a decimal or a fraction and to how many places, the symbols of prefixed and compound
-units, how a prefixed plural is spelled, which `FormatError` a bad format gets, what a failure holds
-and says, and how values print without a format. So are that a format's text reads back, that no
-piece of a text is dropped, that no text panics, and the rest of a line. Reading is compared with a
-slow model, in tests/model.tests.
+These are only tested too:
+- parsing numbers, converting floats, and that `max_bits` is 4,096
+- the default style, and whether the last part is a decimal or a fraction, and to how many places
+- how prefixed and compound symbols, and prefixed plurals, are spelled
+- which vocabularies are refused, and that `find` gives none for a spelling that isn't listed
+- which `FormatError` or `TextError` you get, and what any failure holds and says
+- how values print without a format
