@@ -42,3 +42,52 @@ These follow the written rules, but could hurt a user.
 
 The gaps that the owner has already settled, such as "293 °C^1" and a mean's overflow, behave as
 NOTES.md says. So does its open question, on the plural "ms".
+
+## 2027-01-06, a second review, at 6887788
+I found two small bugs, and no panic or slip in the arithmetic. The code is as it was at 1db59d0, so
+the slow mean above is still open.
+
+### What I tried
+I looked where the review above didn't, from a program that has the package by `stet add`.
+- 30,000 random systems of units agreed with a model in Python. That covered 360,000 derived, prefixed
+  and compound units, whose symbols a separate parser read back, as well as products taken in two
+  orders, means, differences, and printing without a format. 3,000 also agreed in a JavaScript build.
+- A constant vocabulary of 29 units, each with the 24 SI prefixes, read back 111,360 displays in
+  eight tasks at once. `stet release` of that program passes.
+- A million sensor lines or floats were read, averaged, sorted and shown, in under 3 s for each job.
+- The compiler refused all 14 attempts to forge or edit a value, mix readings with differences, or use
+  its own ordering, sums or keys in place of the package's.
+- By hand, I tried about 25 laboratory lines, words in other scripts, and 32-bit floats.
+
+### Bug 1: an F32 isn't taken as the decimal that it prints as
+- **Input:** a sensor's value `x: F32 = 21.55`, which prints as 21.55. Show
+  `Reading(Fraction.from_float(x), celsius)` in °C, at a step of 0.1.
+- **Right:** 431/20 and "21.6 °C", as for the F64 21.55. NOTES.md says "A float is taken as the decimal
+  that it prints as, so 0.1 is 1/10".
+- **Seen:** 21549999237060547/1000000000000000 and "21.5 °C". Likewise the F32 0.1 isn't 1/10, and is
+  shown as "0.2 K" at that step with `:ceiling`. The signature says F64, but the call compiles with no
+  warning, and neither README.md nor NOTES.md limits the rule to F64. `Fraction.parse("{x}")` is right.
+
+### Bug 2: a prefix doesn't join a word that has a vowel sign or a combining accent
+- **Input:** the Hindi gram, `Unit.base("mass", "ग्राम")`, with the prefix "किलो" (1,000). Show 2,000 grams
+  in the prefixed unit. Then list the gram with that prefix, and read "2 किलोग्राम".
+- **Right:** "2 किलोग्राम", and 2,000 grams. It's one plain word, like the "grams" that gives "kilograms"
+  in README.md, and NOTES.md has parentheses for a part "that could be misread". The Russian "грамм"
+  does give "килограмм".
+- **Seen:** "2 किलो(ग्राम)", and `"किलोग्राम" isn't a known unit`. At the start of a line, "2 किलोग्राम आटा"
+  is the plain number 2. The Thai "กรัม" does the same. So does "mètre" if its accent is a character of
+  its own (`"me\u{300}tre"`), though not if "è" is one character.
+
+### For the owner to decide
+These follow the written rules, but could hurt a user. They go on from the five above.
+
+6. **Smoothing a log overflows after about 1,200 readings.** Start at 20 °C, and repeat
+   `smooth = smooth.add(reading.sub(smooth).scale(Fraction(1, 10)))` with readings that cycle from 20.0
+   to 20.6 °C. The 1,231st fails with `Overflow`, so a logger would pass a short test and fail in use.
+   Only a format rounds, so the caller has to rebuild the reading from its parts. Should there be a
+   call that rounds an amount, or a warning in README.md?
+7. **A compound that's written with spaces is cut short at the start of a line.** With m, s and N listed,
+   "9.81 m s⁻²" is 9.81 m and "5 N m torque" is 5 N. "1.5 × 10^3 m" is the plain number 1.5. Checking
+   the dimension catches these, but README.md only advises that for an unlisted unit.
+8. **A prefix on `Unit.one()` keeps the "1".** So "k" gives "k1", and a prefix "100" gives "1001", which
+   reads as another number.
