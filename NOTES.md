@@ -1,10 +1,7 @@
 # Notes
 
 ## Open questions
-- Should a vocabulary know its units' plurals? The ticket for plurals doesn't say. Here it does,
-  prefixed ones too, since "3 cups" has to read back (rule 8). So it's refused for a plural that's
-  ambiguous or a bad spelling, as it is for such a symbol: m with the plural "ms" can't be listed
-  beside the millisecond.
+None.
 
 ## Rules that must always hold
 1. I can never add, subtract, compare or convert things of different dimensions.
@@ -31,6 +28,8 @@
 - Two units may share a symbol, unless they differ and one vocabulary lists both.
 - `==` compares units' plurals, as it does their symbols. So a vocabulary that lists the cup with no
   plural, or with another, doesn't list the cup with "cups", and needn't read "3 cups".
+- A vocabulary is refused for a plural that's ambiguous or a bad spelling, as it is for such a symbol.
+  So m with the plural "ms" can't be listed beside the millisecond.
 - A factor has to be positive, so a scale that runs backward can't be declared.
 - A prefix keeps its unit's zero. A product, quotient or power of units has the base units' zero,
   so a reading of 20 °C is shown in `celsius.pow(1)` as "293 °C^1".
