@@ -177,6 +177,39 @@ test "a number that comes next has to begin another part" {
   expect known.parse_leading_reading("21.5 °C 4") fails TextError.malformed("4")
 }
 
+test "a dash or a slash doesn't cut an amount short" {
+  for (line, piece) in [
+    ("5' - 11\" tall", "-"),
+    ("5' –11\" tall", "–11\""),
+    ("5 ft + - 3 in", "-"),
+    ("2 - 3 cups", "2"),
+    ("1 / 2 cup", "1"),
+  ] {
+    expect known.parse_leading_quantity(line) fails TextError.malformed(piece)
+  }
+
+  expect known.parse_leading_reading("20 °C — 25 °C") fails TextError.malformed("—")
+  expect known.parse_leading_quantity("1 ¹\u{2044}₂ cups") fails TextError.unknown_unit(
+    "¹\u{2044}₂"
+  )
+  expect known.parse_leading_quantity("2 – 3 cups") fails TextError.unknown_unit("–")
+}
+
+test "a dash before a word ends an amount, as does a slash or a superscript after a unit" {
+  for (line, quantity, rest) in [
+    ("1 cup - sifted", of("1", cup), "- sifted"),
+    ("250 g / 9 oz butter", of("250", gram), "/ 9 oz butter"),
+    ("5 g ¹³C", of("5", gram), "¹³C"),
+    ("5 ft + 3 in tall", of("63", inch), "tall"),
+    ("5 m / s", of("5", meter), "/ s"),
+    ("9.81 m s⁻²", of("9.81", meter), "s⁻²"),
+  ] {
+    expect known.parse_leading_quantity(line) == (quantity, rest)
+  }
+
+  expect known.parse_leading_reading("21.5 °C - probe 4") == (at("294.65", kelvin), "- probe 4")
+}
+
 test "long text is refused without a long wait" {
   expect known.parse_quantity(" ".repeat(1_000_000)) fails TextError.malformed("")
   expect known.parse_quantity("9".repeat(1_000_000)) fails Overflow {}
