@@ -24,9 +24,10 @@ const written: List<(Text, Unit)> = [
   ("e", inch.derive("e", Fraction(1, 7))),
   ("(½ in)", half_inch),
   ("(½ ins)", half_inch),
+  ("kK", kelvin.derive("kK", Fraction(1000))),
   ("°C", celsius),
-  ("m°C", celsius.derive("m°C", Fraction(1, 1000))),
   ("cK", kelvin.derive("cK", Fraction(1, 100))),
+  ("m°C", celsius.derive("m°C", Fraction(1, 1000))),
 ]
 
 const listed = listing(written.map(pair => pair.1))
@@ -68,6 +69,19 @@ fn after_separator(text: Str) -> Str {
   if start.starts_with("+") or start.starts_with(",") { start[1..].trim_start() } else { start }
 }
 
+// Whether only spaces, commas, "+" and dashes come before some number.
+fn leads_to_number(text: Str) -> Bool {
+  any at in 0..text.size {
+    text.slice(0, at) is some(between)
+      and between.char_list().all(character => " ,+-−–—".contains("{character}"))
+      and longest_number(text[at..]) is not none
+  }
+}
+
+fn has_slash_or_superscript(text: Str) -> Bool {
+  "/\u{2044}⁰¹²³⁴⁵⁶⁷⁸⁹".char_list().any(first => text.trim_start().starts_with("{first}"))
+}
+
 // A reading is returned as its distance from the base units' zero.
 fn model(original: Str, is_reading: Bool, is_line: Bool) -> Outcome {
   text = squeeze(original)
@@ -96,9 +110,8 @@ fn model(original: Str, is_reading: Bool, is_line: Bool) -> Outcome {
   }
 
   is_at_break = rest.is_blank() or (is_line and (rest.starts_with(" ") or rest.starts_with(",")))
-  if units.is_empty() or not is_at_break or longest_number(after_separator(rest)) is not none {
-    return :refused(:unreadable)
-  }
+  is_cut_short = leads_to_number(rest) or (is_plain and has_slash_or_superscript(rest))
+  if units.is_empty() or not is_at_break or is_cut_short { return :refused(:unreadable) }
 
   if is_reading and units.any(unit => unit.zero != units[0].zero) { return :refused(:zeros) }
   signed = if is_negative { sum.neg() } else { sum }
@@ -150,8 +163,8 @@ fn expect_agreement(text: Str) {
 
 const numbers: List<Text> = ["0", "1", "12", "2.", ".5", "1.5e1", "3E-1", "3/4", "1 1/2", "⅜", "1½"]
 const gaps: List<Text> = ["", " ", " ", "\u{a0}\t"]
-const separators: List<Text> = ["", "", "+", ",", "-"]
-const strays = "01./eE½+-−,() xé".char_list()
+const separators: List<Text> = ["", "", "", "", "+", "+", ",", ",", "-", "–", ", —"]
+const strays = "01./\u{2044}²eE½+-−,() xé".char_list()
 
 // Builds text that's well formed or nearly so, since random text is refused at once.
 fn sample(edit rng: random.Rng) -> Text {
