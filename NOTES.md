@@ -57,12 +57,11 @@ None.
   that a vocabulary reads, white space is whatever Unicode says it is. Digits are 0 to 9.
 - "1/4 cup" and "(1/4 cup)" are written alike after a number, so a vocabulary refuses them for units
   that differ. If equal units are written alike, a lookup gives the one that was listed first.
-- At the start of a line, a signed number is "a number that comes next", and no part has its own
-  sign. So "5 ft -3 in" and "2 -3 cups" are refused.
+- No part has its own sign, so "5 ft -3 in" is refused.
 - If only m is listed, "5 m/s" is malformed at "/s", and doesn't have the unknown unit "m/s".
 - Text with several faults is refused for the first from the left, and a part's dimension is checked
   before its order. A reading's zeros, and then the final amount's size, are checked last.
 - What follows a number in place of a spelling is an unknown unit, unless it starts with a digit, a
-  point, a fraction character, a sign, a comma or a slash. Then the text is malformed.
+  point, a fraction character, a sign, a comma or "/". Then the text is malformed.
 - An unknown unit is quoted up to the next space, comma or "+" outside parentheses. Malformed text is
   quoted from the fault, or from the number that lacks a unit, up to the next space.

@@ -99,10 +99,14 @@ demo/ has a recipe scaler and a sensor logger. Run one with `stet run demo/recip
   spelling that starts with a digit, a point or a fraction character goes in parentheses: "3 1/4 cup"
   is 13/4 cup, and "3 (1/4 cup)" is 3/4 cup.
 - **The start of a line** is read by the `parse_leading_` calls, which also return the rest, unchanged
-  but for leading spaces. The amount has to end at a space, a comma or the line's end, and a number
-  that comes next has to begin another part. So "2-3 cups" and "1,500 g flour" are refused. But words
-  aren't understood: "2 to 3 cups" is 2, and the rest is "to 3 cups". An unlisted unit after the first
-  number is just such a word, so check the dimension that you get.
+  but for leading spaces. The amount has to end at a space, a comma or the line's end. It can't end
+  where only spaces, commas, "+" and dashes ("-", "−", "–" or "—") stand between it and a number. Nor
+  can a number with no unit end before a slash ("/" or "⁄") or a superscript digit, after any spaces.
+  Unless another part begins there, the line fails as it does when it's read whole. So "2 - 3 cups",
+  `5' - 11" tall`, "1,500 g flour" and "1 / 2 cup" are refused.
+- **Check the dimension** that you get from the start of a line, since words aren't understood.
+  "2 to 3 cups" is 2, and the rest is "to 3 cups". An unlisted unit after the first number is just such
+  a word. "5 m / s" and "9.81 m s⁻²" stop at m, unless "m / s" and "m s⁻²" are listed.
 - **Failures** are `Incompatible`, `DivisionByZero`, `Overflow` and a `TextError`, which is
   `:unknown_unit`, `:malformed`, `:out_of_order` or `:different_zeros`. The first two of those quote
   the piece at fault.

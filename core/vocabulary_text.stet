@@ -30,10 +30,22 @@ pub fn Vocabulary.parse_leading_reading(self, line: Str) -> (Reading, Str)
 
 fn is_end_of_text(rest: Str) -> Bool { skip_spaces(rest).is_empty() }
 
-// Stopping anywhere else could misread "5 m/s" as 5 m, "1,500 g" as 1, or "5 ft -3 in" as 5 ft.
+// Stopping anywhere else could misread "5 m/s" as 5 m, "1,500 g" as 1, or "5 ft - 3 in" as 5 ft.
 fn is_end_in_line(rest: Str) -> Bool {
   is_at_break = rest.is_empty() or starts_with_char(rest, next => next.is_space() or next == ',')
-  is_at_break and split_numeral(split_leading_sign(skip_separator(rest)).1) is none
+  is_at_break and split_numeral(unicode.split_prefix_where(rest, could_join_numbers).1) is none
+}
+
+fn could_join_numbers(character: Char) -> Bool {
+  character.is_space() or character is ',' | '+' | '-' | '−' | '–' | '—'
+}
+
+// Whether this could be more of the number before it, as in "1 / 2 cup" or "10 ³".
+fn could_continue_number(rest: Str) -> Bool {
+  starts_with_char(
+    skip_spaces(rest),
+    next => next is '/' | '\u{2044}' | '⁰' | '¹' | '²' | '³' | '⁴'..='⁹',
+  )
 }
 
 // Reads parts until `is_end` accepts what follows them, and returns that too.
@@ -55,7 +67,9 @@ fn Vocabulary.split_amount(self, text: Str, is_end: fn(Str) -> Bool) -> (Amount,
 
     number = Fraction.parse(squeezed(numeral)) catch NotANumber(_) { panic("it's a numeral") }
     (unit, rest) = @split_unit(skip_spaces(after_numeral)) else {
-      is_alone = amount.parts.is_empty() and is_end(after_numeral)
+      is_alone = amount.parts.is_empty()
+        and is_end(after_numeral)
+        and not could_continue_number(after_numeral)
       if not is_alone { fail missing_unit(numeral, after_numeral) }
       amount.push(Part { number, unit: Unit.one() })
       return (amount, after_numeral)

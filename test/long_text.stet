@@ -22,12 +22,18 @@ fn is_refused(call: Call, text: Str) -> Bool {
 }
 
 fn main() -> u8 {
-  for (piece, count) in [(" ", 1_000_000), ("9", 1_000_000), ("1 ft ", 200_000)] {
-    text = piece.repeat(count)
+  for text in [
+    " ".repeat(1_000_000),
+    "9".repeat(1_000_000),
+    "1 ft ".repeat(200_000),
+    "1 ft{" -".repeat(500_000)} 1 ft",
+  ] {
     for call in Call.all {
       start = Clock.monotonic()
       if not is_refused(call, text) or Clock.monotonic() - start >= 1s {
-        Console.print("\"{piece}\" {count} times wasn't refused within a second, as a {call.name}")
+        Console.print(
+          "\"{text.first_bytes(10)}…\" wasn't refused within a second, as a {call.name}"
+        )
         return 1
       }
     }

@@ -20,11 +20,13 @@ fn read_line(line: Str) -> (Text, Text) {
 const amounts: List<Text> = ["2", "-1½", "5'", "1 m 2 ft", "20 °C"]
 const punctuation: List<Text> = ["", " ", "\u{a0}", ",", "+", "-", "−", "–", "—"]
 
-fn joined(choices: [u8]) -> Text {
+type Choices = List<u8> where it.size <= 20
+
+fn joined(choices: Choices) -> Text {
   choices.map(choice => punctuation[Int(choice) % punctuation.size]).join("")
 }
 
-test "numbers with only punctuation between them are read together or refused" (choices: List<u8>) {
+test "numbers with only punctuation between them are read together or refused" (choices: Choices) {
   for amount in amounts {
     for first in punctuation {
       for next in ["3", "11\"", ".5 in", "½ in", "5 m°C"] {
@@ -42,7 +44,7 @@ test "so is a plain number with the rest of its fraction or power" {
   expect read_line(line) == read_whole(line, "")
 }
 
-test "a word after the punctuation leaves the amount as it is" (choices: List<u8>) {
+test "a word after the punctuation leaves the amount as it is" (choices: Choices) {
   for amount in amounts {
     for words in ["", "or 3 in", "(3 in)"] {
       rest = ",{joined(choices)}{words}"
