@@ -9,7 +9,7 @@ pub const liter = Unit.base("volume", "l")
 pub const cup = liter.derive("cup", Fraction(1, 4))
 pub const half_pint = cup.named("½ pint")
 const scoop = cup.derive("1/4 cup", Fraction(1, 4))
-const centi = Prefix { symbol: "c", factor: Fraction(1, 100) }
+pub const centi = Prefix { symbol: "c", factor: Fraction(1, 100) }
 
 pub const known = Vocabulary([
   Entry { unit: meter, prefixes: [kilo, centi, milli] },

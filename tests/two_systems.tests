@@ -1,0 +1,38 @@
+// An amount that's given in two systems, as in "8 oz, 225 g", mustn't be added to itself.
+import quantities { Entry, Fraction, Quantity, Vocabulary }
+import ./units { celsius, fahrenheit, foot, inch, kilo, meter }
+import ./vocabulary { centi, gram }
+
+const ounce = gram.derive("oz", Fraction.parse("28.349523125"))
+const pound = ounce.derive("lb", Fraction(16))
+
+const both = Vocabulary([
+  Entry { unit: meter, prefixes: [centi] },
+  Entry { unit: gram, prefixes: [kilo] },
+  Entry { unit: inch },
+  Entry { unit: foot, spellings: ["feet"] },
+  Entry { unit: ounce },
+  Entry { unit: pound },
+  Entry { unit: celsius },
+  Entry { unit: fahrenheit },
+])
+
+test "a part in another system is refused if it's as large as the unit before it" {
+  expect both.parse_leading_quantity("8 oz, 225 g butter") fails _
+  expect both.parse_quantity(each("6 feet 183 cm", "-1 ft 30.48 cm")) fails _
+  expect both.parse_quantity("1 kg 1 oz 29 g") fails _
+  expect both.parse_reading("20 °C 68 °F") fails _
+  expect both.parse_leading_reading("20 °C 68 °F indoors") fails _
+}
+
+test "a smaller part is added, and so is one whose unit divides the one before it" {
+  for (text, amount, unit) in [
+    ("5 ft 14 in", "74", inch),
+    ("1 lb 16 oz", "2", pound),
+    ("1 kg 1500 g", "2500", gram),
+    ("1 ft 30.47 cm", "0.6095", meter),
+    ("1 lb 450 g", "903.59237", gram),
+  ] {
+    expect both.parse_quantity(text) == Quantity(Fraction.parse(amount), unit)
+  }
+}
