@@ -1,9 +1,9 @@
 // An amount as text gives it, in parts, such as "-5 ft 3 in".
 import ./dimension { Incompatible, check_same }
-import ./fraction { DivisionByZero, Fraction, Overflow, Ratio, fits, order }
+import ./fraction { DivisionByZero, Fraction, Overflow, Ratio, divides, fits, order }
 import ./quantity { Quantity }
 import ./reading { Reading }
-import ./unit { Unit }
+import ./unit { Unit, is_less }
 
 pub type TextError =
   // This follows a number, and isn't in the vocabulary.
@@ -31,6 +31,7 @@ pub data Part { number: Fraction, unit: Unit }
 pub type Amount { pub readonly is_negative: Bool, pub readonly parts: List<Part> }
   claim every i in 1..@parts.size { @parts[0].unit.dimension == @parts[i].unit.dimension }
   claim every i in 1..@parts.size { order(@parts[i].unit.factor, @parts[i - 1].unit.factor) < 0 }
+  claim every i in 1..@parts.size { @parts[i].adds_to(@parts[i - 1].unit) }
 
 pub fn Amount.new(is_negative: Bool) -> Amount { Amount { is_negative, parts: [] } }
 
@@ -102,6 +103,12 @@ fn Amount.added_to(self, start: Fraction) -> Fraction fails Overflow {
   }
 
   Fraction.from_big(top, bottom) catch DivisionByZero(_) { panic("a denominator is positive") }
+}
+
+// Whether the part is more of an amount in the larger unit, and not that amount said again. It's
+// either less than one of that unit, as a format's parts are, or in a subdivision of it.
+spec fn Part.adds_to(self, larger: Unit) -> Bool {
+  is_less(@number, @unit, larger) or divides(@unit.factor, larger.factor)
 }
 
 spec fn Amount.has_one_zero(self) -> Bool {

@@ -6,13 +6,13 @@ import big { Integer, Nat }
 import ./carry { Carried, carry, worth, worth_grows }
 import ./dimension { Incompatible, check_same }
 import ./fraction {
-  Fraction, Overflow, Ratio, fits, fits_by_value, order, product_fits, quotient_fits,
+  Fraction, Overflow, Ratio, divides, fits, fits_by_value, order, product_fits, quotient_fits,
   whole_if_divisible,
 }
 import ./quantity { Quantity }
 import ./reading { Reading }
 import ./symbols { label, suffix }
-import ./unit { Unit }
+import ./unit { Unit, is_less }
 
 pub data Style {
   // The amount is rounded to a multiple of this much of the last unit.
@@ -227,10 +227,6 @@ spec fn steps_per(unit: Unit, step: Fraction, last: Unit) -> (Int, Int) {
   )
 }
 
-spec fn divides(small: Fraction, large: Fraction) -> Bool {
-  small.top() > 0 and large.top() * small.bottom() % (large.bottom() * small.top()) == 0
-}
-
 pub spec fn Format.has_one_zero(self) -> Bool {
   every a in @units {
     every b in @units { a.zero == b.zero }
@@ -292,12 +288,6 @@ spec fn Format.is_rounding(self, exact: Ratio, is_negative: Bool, carried: Carri
 pub spec fn Parts.is_carried(self, units: [Unit]) -> Bool {
   @amounts.size == units.size
     and every i in 1..units.size { is_less(@amounts[i], units[i], units[i - 1]) }
-}
-
-// Whether `amount` of `unit` is less than one of `larger`.
-spec fn is_less(amount: Fraction, unit: Unit, larger: Unit) -> Bool {
-  amount.top() * unit.factor.top() * larger.factor.bottom()
-    < larger.factor.top() * amount.bottom() * unit.factor.bottom()
 }
 
 // Whether a unit is exactly `size` steps.

@@ -243,6 +243,11 @@ pub spec fn order(a: Fraction, b: Fraction) -> Int {
   (a.top() * b.bottom() - b.top() * a.bottom()).sign()
 }
 
+// Whether `large` is a whole number of `small`.
+pub spec fn divides(small: Fraction, large: Fraction) -> Bool {
+  small.top() > 0 and large.top() * small.bottom() % (large.bottom() * small.top()) == 0
+}
+
 // Whether top/bottom is within the limit once it's in lowest terms.
 pub spec fn fits(top: Int, bottom: Int) -> Bool {
   opaque

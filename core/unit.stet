@@ -183,3 +183,9 @@ internal fn Unit.count_in(self, base_amount: Fraction) -> Fraction fails Overflo
 
   base_amount.div(@factor) catch DivisionByZero(_) { panic("a factor is positive") }
 }
+
+// Whether `amount` of `unit` is less than one of `larger`.
+pub spec fn is_less(amount: Fraction, unit: Unit, larger: Unit) -> Bool {
+  amount.top() * unit.factor.top() * larger.factor.bottom()
+    < larger.factor.top() * amount.bottom() * unit.factor.bottom()
+}

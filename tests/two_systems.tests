@@ -1,7 +1,7 @@
 // An amount that's given in two systems, as in "8 oz, 225 g", mustn't be added to itself.
 import quantities { Entry, Fraction, Quantity, Vocabulary }
 import ./units { celsius, fahrenheit, foot, inch, kilo, meter }
-import ./vocabulary { centi, gram }
+import ./vocabulary { centi, gram, listing }
 
 const ounce = gram.derive("oz", Fraction.parse("28.349523125"))
 const pound = ounce.derive("lb", Fraction(16))
@@ -34,5 +34,30 @@ test "a smaller part is added, and so is one whose unit divides the one before i
     ("1 lb 450 g", "903.59237", gram),
   ] {
     expect both.parse_quantity(text) == Quantity(Fraction.parse(amount), unit)
+  }
+}
+
+type Positive = u8 where it > 0
+
+test "one or more of a unit is never added to its own conversion" (
+  extra: u16,
+  whole: Positive,
+  above: Positive,
+  below: Positive,
+) {
+  // This lies strictly between two whole numbers of ounces.
+  large = ounce.derive("u", Fraction(whole).add(Fraction(above, Int(above) + below)))
+  amount = Fraction(Int(extra) + 8, 8)
+  converted = Quantity(amount, large).amount_in(ounce)
+  vocabulary = listing([large, ounce])
+  for text in [
+    "{amount} u, {converted} oz",
+    "-{amount} u {converted} oz",
+    "{converted} oz {amount} u",
+  ] {
+    expect vocabulary.parse_quantity(text) fails _
+    expect vocabulary.parse_reading(text) fails _
+    expect vocabulary.parse_leading_quantity("{text} butter") fails _
+    expect vocabulary.parse_leading_reading("{text} butter") fails _
   }
 }
