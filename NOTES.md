@@ -59,8 +59,9 @@ None.
   that differ. If equal units are written alike, a lookup gives the one that was listed first.
 - No part has its own sign, so "5 ft -3 in" is refused.
 - If only m is listed, "5 m/s" is malformed at "/s", and doesn't have the unknown unit "m/s".
-- Text with several faults is refused for the first from the left, and a part's dimension is checked
-  before its order. A reading's zeros, and then the final amount's size, are checked last.
+- Text with several faults is refused for the first from the left. A part is checked for its
+  dimension, then its order, and then for being in a second system. A reading's zeros, and then the
+  final amount's size, are checked last.
 - What follows a number in place of a spelling is an unknown unit, unless it starts with a digit, a
   point, a fraction character, a sign, a comma or "/". Then the text is malformed.
 - An unknown unit is quoted up to the next space, comma or "+" outside parentheses. Malformed text is

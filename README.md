@@ -94,6 +94,9 @@ demo/ has a recipe scaler and a sensor logger. Run one with `stet run demo/recip
   spelling, as in `-5'11"` or "1 cup + 2 tbsp". One "+" or "," may stand between parts. They need one
   dimension and strictly descending units, but needn't be carried. A reading's units have to share a
   zero, which is applied once. A number by itself is a plain number.
+- **An amount in two systems,** such as "8 oz, 225 g" or "6 feet 183 cm", fails with `:two_systems`.
+  That's any part that's at least as large as one of the unit before it, unless that unit is a whole
+  number of the part's own, as in "5 ft 14 in". So "1 lb 450 g" is still a sum, and so is "½ lb 225 g".
 - **Numbers** are those of `Fraction.parse`, which include the fraction characters ¼ to ¾ and ⅐ to ⅞.
   The longest number is taken, and then the longest spelling that no letter directly follows. So a
   spelling that starts with a digit, a point or a fraction character goes in parentheses: "3 1/4 cup"
@@ -108,8 +111,8 @@ demo/ has a recipe scaler and a sensor logger. Run one with `stet run demo/recip
   "2 to 3 cups" is 2, and the rest is "to 3 cups". An unlisted unit after the first number is just such
   a word. "5 m / s" and "9.81 m s⁻²" stop at m, unless "m / s" and "m s⁻²" are listed.
 - **Failures** are `Incompatible`, `DivisionByZero`, `Overflow` and a `TextError`, which is
-  `:unknown_unit`, `:malformed`, `:out_of_order` or `:different_zeros`. The first two of those quote
-  the piece at fault.
+  `:unknown_unit`, `:malformed`, `:out_of_order`, `:two_systems` or `:different_zeros`. The first two
+  of those quote the piece at fault, and the next two give the symbol of the part's unit.
 - **Time** grows with the text's length, and at least with the square of its number of parts. A text
   can't have more parts than the vocabulary has units of one dimension. With numbers of the largest
   size, 100 parts take about 0.1 s, and 300 about 2 s.
@@ -166,9 +169,9 @@ Only these calls can overflow when their answer would fit:
 - In a vocabulary, `find` of a listed unit's symbol, plural or other spelling gives a unit of the same
   dimension, factor and zero. Finding a unit by one of its entry's `prefixes` is only tested.
 - Once a text has been split into parts, they're accepted exactly when they have one dimension and
-  descending units, which for a reading have to share a zero. Their sum is exact, with one sign for
-  all of them, and overflows only if it's over the limit. The zero is applied once to a reading, and
-  never to a quantity.
+  descending units, which for a reading have to share a zero, and no part breaks the rule on two
+  systems. Their sum is exact, with one sign for all of them, and overflows only if it's over the
+  limit. The zero is applied once to a reading, and never to a quantity.
 - Splitting a text always comes to an end.
 
 The rest of reading text is only tested, partly against a slow model in tests/model.tests. That

@@ -11,6 +11,9 @@ pub type TextError =
   | malformed(Text)
   // This unit isn't smaller than the one before it.
   | out_of_order(Text)
+  // The part in this unit is at least one of the unit before it, which isn't a whole number of this
+  // one. Adding it could double an amount such as "8 oz, 225 g".
+  | two_systems(Text)
   // A reading's units have to share a zero. Otherwise there's no telling which one to apply.
   | different_zeros
 
@@ -20,6 +23,7 @@ TextError is Shown {
       :unknown_unit(piece) => "\"{piece}\" isn't a known unit"
       :malformed(piece) => "an amount can't be read at \"{piece}\""
       :out_of_order(symbol) => "{symbol} has to be smaller than the unit before it"
+      :two_systems(symbol) => "the part in {symbol} may be the same amount in another system"
       :different_zeros => "a reading can't be given in units that have different zeros"
     }
   }
@@ -44,7 +48,8 @@ pub fn Amount.push(edit self, take part: Part) fails TextError | Incompatible {
   claim succeeds
     == (before.is_empty()
       or (before[0].unit.dimension == part.unit.dimension
-        and order(part.unit.factor, before[before.size - 1].unit.factor) < 0))
+        and order(part.unit.factor, before[before.size - 1].unit.factor) < 0
+        and part.adds_to(before[before.size - 1].unit)))
   claim @is_negative == old @is_negative
   claim if succeeds { identical(@parts, old @parts + [part]) }
 
@@ -53,9 +58,23 @@ pub fn Amount.push(edit self, take part: Part) fails TextError | Incompatible {
     if part.unit.factor.compare(last.unit.factor) >= 0 {
       fail TextError.out_of_order(part.unit.symbol)
     }
+
+    if part.could_restate(last.unit) { fail TextError.two_systems(part.unit.symbol) }
   }
 
   @parts.push(part)
+}
+
+fn Part.could_restate(self, larger: Unit) -> Bool {
+  claim result == not @adds_to(larger)
+
+  // One of the larger unit is top/bottom of this part's. As a Fraction, that could overflow.
+  top = larger.factor.numerator.mul(@unit.factor.denominator)
+  bottom = larger.factor.denominator.mul(@unit.factor.numerator)
+  if @number.numerator.mul(bottom).compare(top.mul(@number.denominator)) < 0 { return false }
+
+  division = top.magnitude.div_rem(bottom.magnitude) else panic("a factor is positive")
+  not division.remainder.is_zero()
 }
 
 pub fn Amount.quantity(self) -> Quantity fails Overflow {

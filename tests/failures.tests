@@ -49,5 +49,6 @@ test "each failure says what went wrong" {
   expect "{TextError.malformed("1,500")}" == "an amount can't be read at \"1,500\""
   expect "{TextError.different_zeros}"
     == "a reading can't be given in units that have different zeros"
+  expect "{TextError.two_systems("g")}" == "the part in g may be the same amount in another system"
   expect "{TextError.out_of_order("ft")}" == "ft has to be smaller than the unit before it"
 }

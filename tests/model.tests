@@ -6,7 +6,7 @@ import quantities {
 }
 import random
 import unicode
-import ./units { celsius, foot, inch, kelvin, meter }
+import ./units { celsius, fahrenheit, foot, inch, kelvin, meter, yard }
 import ./vocabulary { listing }
 
 const worded_foot = foot.with_plural("fts")
@@ -15,6 +15,7 @@ const half_inch = inch.derive("½ in", Fraction(1, 2)).with_plural("½ ins")
 // Each unit, with each way that it's written after a number.
 const written: List<(Text, Unit)> = [
   ("m", meter),
+  ("yd", yard),
   ("m2", meter.pow(2).named("m2")),
   ("ft", worded_foot),
   ("fts", worded_foot),
@@ -25,7 +26,9 @@ const written: List<(Text, Unit)> = [
   ("(½ in)", half_inch),
   ("(½ ins)", half_inch),
   ("kK", kelvin.derive("kK", Fraction(1000))),
+  ("°Ré", celsius.derive("°Ré", Fraction(5, 4))),
   ("°C", celsius),
+  ("°F", fahrenheit),
   ("cK", kelvin.derive("cK", Fraction(1, 100))),
   ("m°C", celsius.derive("m°C", Fraction(1, 1000))),
 ]
@@ -33,7 +36,7 @@ const written: List<(Text, Unit)> = [
 const listed = listing(written.map(pair => pair.1))
 
 // The tests of single cases say which text has an unknown unit and which is malformed.
-type Refusal = unreadable | order | zeros | dimensions | division | overflow
+type Refusal = unreadable | order | systems | zeros | dimensions | division | overflow
 type Outcome = amount(Quantity, Text) | refused(Refusal)
 
 fn squeeze(text: Str) -> Text { unicode.words("|{text}|").join(" ").trim_chars("|") }
@@ -103,6 +106,8 @@ fn model(original: Str, is_reading: Bool, is_line: Bool) -> Outcome {
       if is_plain { return :refused(:unreadable) }
       if last.dimension != unit.dimension { return :refused(:dimensions) }
       if last.factor.compare(unit.factor) <= 0 { return :refused(:order) }
+      size = last.factor_to(unit)
+      if number.compare(size) >= 0 and not size.is_whole() { return :refused(:systems) }
     }
 
     units.push(unit)
@@ -127,6 +132,7 @@ fn actual(text: Str, is_reading: Bool, is_line: Bool) -> Outcome {
         :unreadable
       }
       TextError(:out_of_order(_)) => :order
+      TextError(:two_systems(_)) => :systems
       TextError(:different_zeros) => :zeros
       Incompatible(_) => :dimensions
       DivisionByZero(_) => :division
@@ -161,7 +167,10 @@ fn expect_agreement(text: Str) {
   }
 }
 
-const numbers: List<Text> = ["0", "1", "12", "2.", ".5", "1.5e1", "3E-1", "3/4", "1 1/2", "⅜", "1½"]
+const numbers: List<Text> = [
+  "0", "1", "12", "183", "2.", ".5", "1.5e1", "3E-1", "3/4", "1 1/2", "⅜", "1½",
+]
+
 const gaps: List<Text> = ["", " ", " ", "\u{a0}\t"]
 const separators: List<Text> = ["", "", "", "", "+", "+", ",", ",", "-", "–", ", —"]
 const strays = "01./\u{2044}²eE½+-−,() xé".char_list()
@@ -218,7 +227,7 @@ test "the samples reach each outcome often" {
     })
   }
 
-  for name in ["amount", "unreadable", "order", "zeros", "dimensions"] {
+  for name in ["amount", "unreadable", "order", "systems", "zeros", "dimensions"] {
     expect (counts.get(name) else 0) >= 5
   }
 }

@@ -108,7 +108,7 @@ test "a number fails as it does alone" {
 test "otherwise only the final amount can overflow" {
   expect known.parse_quantity("1e1230 km") == of("1e1233", meter)
   expect known.parse_quantity(
-    each("1e1231 km", "1e-1230 in", "1e1233 m 1e1233 ft")
+    each("1e1231 km", "1e-1230 in", "1.04e1233 m 1e1233 cm")
   ) fails Overflow {}
   expect known.parse_quantity("1e-1230 in 4.6e-1230 mm") == of("3e-1232", meter)
 }

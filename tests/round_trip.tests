@@ -3,7 +3,7 @@
 import quantities { Format, Fraction, Notation, Overflow, Quantity, Reading, Style, Unit }
 import random
 import ./units { celsius, foot, inch, meter }
-import ./vocabulary { cup, half_pint, known, listing }
+import ./vocabulary { centi, cup, half_pint, known, listing }
 
 test "a symbol in parentheses reads back" {
   cups = Quantity(Fraction(3), cup)
@@ -69,6 +69,13 @@ test "what a format shows reads back" (
     expect vocabulary.parse_reading(format.reading_text(Reading(Fraction(top, 7), celsius)))
       == Reading(rounded, celsius)
   }
+}
+
+test "a display in two systems reads back" (hundredths: i16, show_zeros: Bool) {
+  centimeter = meter.prefixed(centi)
+  format = Format([meter, foot, inch, centimeter], Style { step: Fraction(1, 100), show_zeros })
+  length = Quantity(Fraction(hundredths, 100), centimeter)
+  expect known.parse_quantity(format.text(length)) == length
 }
 
 test "the longest numbers that a format writes read back" {

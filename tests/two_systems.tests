@@ -1,5 +1,5 @@
 // An amount that's given in two systems, as in "8 oz, 225 g", mustn't be added to itself.
-import quantities { Entry, Fraction, Quantity, Vocabulary }
+import quantities { Entry, Fraction, Overflow, Quantity, TextError, Vocabulary }
 import ./units { celsius, fahrenheit, foot, inch, kilo, meter }
 import ./vocabulary { centi, gram, listing }
 
@@ -18,11 +18,19 @@ const both = Vocabulary([
 ])
 
 test "a part in another system is refused if it's as large as the unit before it" {
-  expect both.parse_leading_quantity("8 oz, 225 g butter") fails _
-  expect both.parse_quantity(each("6 feet 183 cm", "-1 ft 30.48 cm")) fails _
-  expect both.parse_quantity("1 kg 1 oz 29 g") fails _
-  expect both.parse_reading("20 °C 68 °F") fails _
-  expect both.parse_leading_reading("20 °C 68 °F indoors") fails _
+  expect both.parse_leading_quantity("8 oz, 225 g butter") fails TextError.two_systems("g")
+  expect both.parse_quantity(each("6 feet 183 cm", "-1 ft 30.48 cm")) fails TextError.two_systems(
+    "cm"
+  )
+  expect both.parse_quantity("1 kg 1 oz 29 g") fails TextError.two_systems("g")
+  expect both.parse_reading("20 °C 68 °F") fails TextError.two_systems("°F")
+  expect both.parse_leading_reading("20 °C 68 °F indoors") fails TextError.two_systems("°F")
+}
+
+test "a part's order is checked first, and later faults after" {
+  expect both.parse_quantity("225 g 8 oz") fails TextError.out_of_order("oz")
+  expect both.parse_quantity("8 oz 225 g 1 lb") fails TextError.two_systems("g")
+  expect both.parse_quantity("1e1233 m 1e1233 ft") fails TextError.two_systems("ft")
 }
 
 test "a smaller part is added, and so is one whose unit divides the one before it" {
@@ -35,6 +43,16 @@ test "a smaller part is added, and so is one whose unit divides the one before i
   ] {
     expect both.parse_quantity(text) == Quantity(Fraction.parse(amount), unit)
   }
+}
+
+test "the check doesn't overflow where the units' ratio would" {
+  (huge, tiny) = (Fraction(2).pow(4095), Fraction(2).pow(-4095))
+  (large, whole, odd) =
+    (meter.derive("L", huge), meter.derive("w", tiny), meter.derive("o", Fraction(3, 1024)))
+  vocabulary = listing([large, whole, odd])
+  expect large.factor_to(each(whole, odd)) fails Overflow {}
+  expect vocabulary.parse_quantity("1 L {huge} w") == Quantity(huge.add(Fraction(1)), meter)
+  expect vocabulary.parse_quantity("1 L 1024 o") == Quantity(huge.add(Fraction(3)), meter)
 }
 
 type Positive = u8 where it > 0
