@@ -175,6 +175,18 @@ test "floats at the extremes" {
   expect Fraction(10).pow(309).to_float() is none
 }
 
+test "a float is taken as the decimal that it prints as, whatever its size" {
+  expect Fraction.from_float(F32(21.55)) == Fraction(431, 20)
+  expect Fraction.from_float(F32(0.1)) == Fraction(1, 10)
+  expect Fraction.from_float(F32(-40.1)) == Fraction(-401, 10)
+  expect Fraction.from_float(F32.max_value()) == Fraction.parse("3.4028235e38")
+  expect Fraction.from_float(F32.from_bits(1)) == Fraction.parse("1e-45")
+  expect Fraction.from_float(F32(each(0, 1, -1)) / 0.0) fails NotANumber { .. }
+
+  expect "{Fraction.from_float(21.549999237060547)}" == "21549999237060547/1000000000000000"
+  expect Fraction.from_float(20) == Fraction(20)
+}
+
 // The exact value of a positive, normal float with these bits.
 fn value_of_bits(bits: u64) -> Fraction {
   significand = Int(bits % (1 << 52)) + (1 << 52)

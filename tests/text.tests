@@ -128,6 +128,11 @@ test "a reading and a rise are shown differently" {
   expect format.reading_text(Reading(Fraction(-18), celsius)) == "-0.4 °F"
 }
 
+test "a sensor's 32-bit float is rounded from the decimal that it prints as" {
+  sensed = Reading(Fraction.from_float(F32(21.55)), celsius)
+  expect Format([celsius], Style { step: Fraction(1, 10) }).reading_text(sensed) == "21.6 °C"
+}
+
 type Positive = u8 where it > 0
 
 test "the text says exactly what the parts do" (
