@@ -187,6 +187,17 @@ test "a float is taken as the decimal that it prints as, whatever its size" {
   expect Fraction.from_float(20) == Fraction(20)
 }
 
+// A float of either size can tell all of these decimals apart.
+type SixDigits = Int where -999_999 <= it <= 999_999
+type Exponent = Int where -37 <= it <= 32
+
+test "a short decimal survives the trip through a float" (digits: SixDigits, exponent: Exponent) {
+  text = "{digits}e{exponent}"
+  exact = Fraction(digits).mul(Fraction(10).pow(exponent))
+  expect Fraction.from_float(text.to_f32() else panic("it's a decimal")) == exact
+  expect Fraction.from_float(text.to_float() else panic("it's a decimal")) == exact
+}
+
 // The exact value of a positive, normal float with these bits.
 fn value_of_bits(bits: u64) -> Fraction {
   significand = Int(bits % (1 << 52)) + (1 << 52)
