@@ -34,7 +34,8 @@ None.
 - A prefix keeps its unit's zero. A product, quotient or power of units has the base units' zero,
   so a reading of 20 °C is shown in `celsius.pow(1)` as "293 °C^1".
 - A reading has no lowest value, so one below absolute zero is accepted.
-- A float is taken as the decimal that it prints as, so 0.1 is 1/10.
+- A float of 32 or 64 bits is taken as the decimal that it prints as, so 0.1 is 1/10. `from_float`
+  takes any other type of number in the same way.
 - A mean's running total is in the list's order, so the order can decide whether it overflows. A
   reading of another dimension is reported as that, wherever it is and whatever else overflows.
 - A dimension's exponents are Ints, and overflow beyond that. Anything to the power 0 is 1.

@@ -52,7 +52,7 @@ demo/ has a recipe scaler and a sensor logger. Run one with `stet run demo/recip
 ## What's in it
 | Type | Make one with | It has |
 |-|-|-|
-| `Fraction` | `Fraction(5, 9)`, `from_big`, `from_float`, or `parse` of "0.3048", "1.6e-19", "5/9", "1 1/2" or "−2⅜" | `add sub mul div pow neg abs compare sign is_whole to_float` |
+| `Fraction` | `Fraction(5, 9)`, `from_big`, `from_float` of an F32 or F64, or `parse` of "0.3048", "1.6e-19", "5/9", "1 1/2" or "−2⅜" | `add sub mul div pow neg abs compare sign is_whole to_float` |
 | `Unit` | `Unit.base(dimension_name, symbol)`, which declares a base dimension, or `Unit.one()` for plain numbers | `derive prefixed named with_plural mul div pow factor_to` |
 | `Prefix` | `Prefix { symbol: "k", factor: Fraction(1000) }` | |
 | `Dimension` | the `dimension` of a unit, quantity or reading | `mul div pow exponent is_scalar base_symbol` |

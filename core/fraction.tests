@@ -194,8 +194,19 @@ type Exponent = Int where -37 <= it <= 32
 test "a short decimal survives the trip through a float" (digits: SixDigits, exponent: Exponent) {
   text = "{digits}e{exponent}"
   exact = Fraction(digits).mul(Fraction(10).pow(exponent))
-  expect Fraction.from_float(text.to_f32() else panic("it's a decimal")) == exact
-  expect Fraction.from_float(text.to_float() else panic("it's a decimal")) == exact
+  double = text.to_float() else panic("it's a decimal")
+  expect Fraction.from_float(double) == exact
+
+  // A decimal that's halfway between two F32s isn't what either of them prints as.
+  single = text.to_f32() else panic("it's a decimal")
+  neighbors = [F32.infinity(), -F32.infinity()].map(toward => single.nextafter(toward))
+  is_halfway = neighbors.any(neighbor => F64(neighbor) + F64(single) == 2.0 * double)
+  expect Fraction.from_float(single) == if is_halfway { Fraction.parse("{single}") } else { exact }
+}
+
+test "an F32 that was rounded from halfway is still taken as it prints" {
+  single = F32(91_750_100.0)
+  expect "{Fraction.from_float(single)}" == "{single}"
 }
 
 // The exact value of a positive, normal float with these bits.

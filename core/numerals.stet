@@ -15,9 +15,10 @@ pub fn Fraction.parse(text: Str) -> Fraction fails NotANumber | DivisionByZero |
   if is_negative { found.neg() } else { found }
 }
 
-// Returns the decimal that a float prints as, so 0.1 becomes 1/10 and not the binary fraction
-// nearest to that. It refuses NaN and the infinities.
-pub fn Fraction.from_float(number: F64) -> Fraction fails NotANumber {
+// Returns the decimal that an F32 or an F64 prints as, so 0.1 becomes 1/10 and not the binary
+// fraction nearest to that. It refuses NaN and the infinities. It takes any Number, since a literal
+// such as 20 isn't a Float.
+pub fn Fraction.from_float(number: any Number) -> Fraction fails NotANumber {
   Fraction.parse("{number}") catch e {
     match e {
       NotANumber(problem) => fail problem
