@@ -1,5 +1,6 @@
 // A vowel sign or a combining accent is part of its word.
 import quantities { Entry, Format, Fraction, Prefix, Quantity, TextError, Unit, Vocabulary }
+import unicode
 import ./units { kilo, meter }
 import ./vocabulary { listing }
 
@@ -31,4 +32,25 @@ test "spellings match character for character" {
   vocabulary = listing([meter.named(listed)])
   expect vocabulary.parse_quantity("2 {listed}") == Quantity(Fraction(2), meter)
   expect vocabulary.parse_quantity("2 {other}") fails TextError.unknown_unit(other)
+}
+
+// Shows all that's made of a word, as a symbol, as a plural and as text that starts with a
+// spelling.
+fn uses_of(word: Str) -> Text {
+  unit = Unit.base(word, word).with_plural("{word}s")
+  prefixed = unit.prefixed(kilo)
+  compound = unit.mul(unit).div(unit.pow(4))
+  (quantity, rest) = listing([meter]).parse_leading_quantity("2 {word}")
+  "{prefixed} {prefixed.plural else ""} {compound} {compound.dimension} {quantity} {rest}"
+}
+
+test "every combining mark does what a letter does" {
+  with_letter = uses_of("mX")
+  ranges = unicode.category_ranges("M") else panic("it's a category")
+  for at in 0..ranges.size by 2 {
+    for code in ranges[at]..=ranges[at + 1] {
+      mark = Char.of(u32(code)) else panic("it's assigned")
+      expect uses_of("m{mark}") == with_letter.replace("X", "{mark}")
+    }
+  }
 }

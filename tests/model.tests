@@ -62,7 +62,7 @@ fn longest_spelling(text: Str) -> (Text, Unit)? {
   written
     .filter(
       pair => text.strip_prefix(pair.0) is some(rest)
-        and not unicode.is_letter(rest.char_list().first() else ' ')
+        and unicode.category(rest.char_list().first() else ' ').label[0] is not 'L' | 'M'
     )
     .max_by(pair => pair.0.size)
 }
@@ -173,7 +173,7 @@ const numbers: List<Text> = [
 
 const gaps: List<Text> = ["", " ", " ", "\u{a0}\t"]
 const separators: List<Text> = ["", "", "", "", "+", "+", ",", ",", "-", "–", ", —"]
-const strays = "01./\u{2044}²eE½+-−,() xé".char_list()
+const strays = "01./\u{2044}²eE½+-−,() xé\u{301}".char_list()
 
 // Builds text that's well formed or nearly so, since random text is refused at once.
 fn sample(edit rng: random.Rng) -> Text {

@@ -12,7 +12,7 @@ test "a symbol in parentheses reads back" {
 }
 
 // These could run into a number, a separator or another symbol.
-const fragments = "mme1203./½⅞()+,-−  \u{a0}".char_list()
+const fragments = "mme1203./½⅞()+,-−  \u{a0}\u{301}".char_list()
 
 // Some of these extend the symbol or the plural of an earlier unit.
 fn awkward_word(units: [Unit], edit rng: random.Rng) -> Text {
