@@ -70,6 +70,9 @@ demo/ has a recipe scaler and a sensor logger. Run one with `stet run demo/recip
   "1 1/4 cups" and "0 cups", with the gap and parentheses that a symbol would get. Nothing else
   writes a plural. A prefix goes before it as before a symbol, so "kilo" and "grams" give
   "kilograms". A unit that's derived, renamed, or a product, quotient or power starts with none.
+- **Letters** include every Unicode combining mark, such as a vowel sign or an accent, both when a
+  symbol is built and when text is read. So "किलो" on "ग्राम" gives "किलोग्राम", with no parentheses.
+  Spellings match character for character, so list a word in each encoding that you expect.
 - **Readings.** Use a `Reading` for a point on a scale, and a `Quantity` for everything else. Code
   that adds two readings doesn't compile.
 - **Size.** A numerator or denominator can have 4,096 bits (`max_bits`, about 1,233 digits) in

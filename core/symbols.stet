@@ -70,13 +70,19 @@ fn grouped(symbol: Str, loosest: Form) -> Text {
   }
 }
 
+// A vowel sign or a combining accent is as much a part of its word as a letter is.
+pub fn is_letter_or_mark(character: Char) -> Bool {
+  unicode.is_letter(character)
+    or unicode.category(character) is :nonspacing_mark | :spacing_mark | :enclosing_mark
+}
+
 const signs = "°℃℉%‰'\"′\u{2033}_₀₁₂₃₄₅₆₇₈₉".char_list()
 const in_powers = "^()0123456789⁻⁰¹²³⁴⁵⁶⁷⁸⁹".char_list()
 
 // A character that isn't known could be an operator, and needless parentheses mislead no one.
 fn form_of(character: Char) -> Form {
   is_currency = unicode.category(character) is :currency_symbol
-  if unicode.is_letter(character) or is_currency or signs.has(character) { return :word }
+  if is_letter_or_mark(character) or is_currency or signs.has(character) { return :word }
   if in_powers.has(character) { return :power }
   if character == '·' { :product } else { :anything }
 }

@@ -10,7 +10,7 @@ import ./fraction {
 import ./quantity { Quantity }
 import ./reading { Reading }
 import ./spaces { next_squeezed, skip_spaces, squeezed }
-import ./symbols { starts_like_number }
+import ./symbols { is_letter_or_mark, starts_like_number }
 import ./unit { FactorNotPositive, Prefix, Unit }
 
 // The unit is known by its symbol, any plural and `spellings`. Each prefixed unit is known by its

@@ -82,15 +82,14 @@ fn Vocabulary.split_amount(self, text: Str, is_end: fn(Str) -> Bool) -> (Amount,
   }
 }
 
-// Returns the unit of the longest spelling that no letter follows, and the text after it.
+// Returns the unit of the longest spelling that no letter or mark follows, and the text after it.
 fn Vocabulary.split_unit(self, text: Str) -> (Unit, Str)? {
   claim if result is some(split) { split.1.size <= text.size }
 
   var rest = text, written = "", found: (Unit, Str)? = none
   while written.size < @longest and next_squeezed(edit rest) is some(character) {
     written.push_char(character)
-    if not starts_with_char(rest, next => unicode.is_letter(next))
-        and @units.get(written) is some(unit) {
+    if not starts_with_char(rest, is_letter_or_mark) and @units.get(written) is some(unit) {
       found = (unit, rest)
     }
   }
