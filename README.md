@@ -79,6 +79,8 @@ demo/ has a recipe scaler and a sensor logger. Run one with `stet run demo/recip
   lowest terms. That also applies to an amount in base units, which is how it's kept. `from_big`
   reduces its arguments first, in a time that grows with the square of their length, so limit any
   that come from outside.
+- **Long logs.** A million terms with short denominators are averaged or added up in a few seconds,
+  even if their total has thousands of bits.
 - **Style.** `step` is how much of the last unit to round to (1), `rounding` is any `Round`
   (`:half_up`), and `notation` is `:decimal` or `:fraction`. `show_zeros`, `gap` and `separator` set
   the layout. Each larger unit has to be a whole number of steps.
@@ -194,3 +196,4 @@ These are only tested too:
 - which vocabularies are refused, and that `find` gives none for a spelling that isn't listed
 - which `FormatError` or `TextError` you get, and what any failure holds and says
 - how values print without a format
+- how long a long log or a long text takes

@@ -24,6 +24,27 @@ test "arithmetic agrees with the schoolbook's" (a: i16, b: i16, c: i16, d: i16) 
   if c != 0 { expect x.div(y) == Fraction(Int(a) * d, Int(b) * c) }
 }
 
+test "a sum is in lowest terms, whatever its denominators share" (
+  a: Int,
+  b: u64,
+  c: Int,
+  d: u64,
+  shared: u64,
+) {
+  if b == 0 or d == 0 or shared == 0 { return }
+  x = Fraction.from_big(
+    Integer.from_int(a),
+    Nat.from_u64(shared).pow(3).mul(Nat.from_u64(b)).to_integer(),
+  )
+  y = Fraction.from_big(
+    Integer.from_int(c),
+    Nat.from_u64(shared).pow(2).mul(Nat.from_u64(d)).to_integer(),
+  )
+  top = x.numerator.mul(y.denominator).add(y.numerator.mul(x.denominator))
+  sum = Fraction.from_big(top, x.denominator.mul(y.denominator))
+  expect x.add(y) == sum and y.add(x) == sum and sum.sub(x) == y and sum.sub(y) == x
+}
+
 test "4096 bits fit, and one more overflows" {
   largest = Fraction.from_big(power_of_two(4096).sub_int(1), Integer.from_int(1))
   expect largest.add(Fraction(1)) fails Overflow {}

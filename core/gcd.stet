@@ -13,12 +13,15 @@ pub spec fn gcd(a: Int, b: Int) -> Int {
 pub fn of_nats(a: Nat, b: Nat) -> Nat {
   claim result.value() == gcd(a.value(), b.value())
 
+  // Most amounts fit in a word, and then nothing need be copied.
+  if a.to_u64() is some(x) and b.to_u64() is some(y) { return Nat.from_u64(of_words(x, y)) }
+
   var dividend = copy a, divisor = copy b
   loop {
     invariant gcd(dividend.value(), divisor.value()) == gcd(a.value(), b.value())
     decreases divisor.value()
 
-    // Most amounts fit in a word, and then the remaining steps needn't allocate.
+    // Once both fit in a word, the remaining steps needn't allocate.
     if dividend.to_u64() is some(x) and divisor.to_u64() is some(y) {
       return Nat.from_u64(of_words(x, y))
     }
@@ -26,6 +29,17 @@ pub fn of_nats(a: Nat, b: Nat) -> Nat {
     division = dividend.div_rem(divisor) else return dividend
     dividend = replace(edit divisor, division.remainder)
   }
+}
+
+// Returns what cancels in a/b + c/d, given its numerator over b * d. `cancels_in_sum` shows that
+// only a factor of both denominators can. So if one of them is short, as a term's is beside a long
+// running total, this takes a few steps where the gcd with b * d would take thousands.
+pub fn of_sum(numerator: Nat, b: Nat, d: Nat) -> Nat {
+  claim result.value()
+    == gcd(numerator.value(), gcd(b.value(), d.value()) * gcd(b.value(), d.value()))
+
+  shared = of_nats(b, d)
+  of_nats(numerator, shared.mul(shared))
 }
 
 fn of_words(a: u64, b: u64) -> u64 {
@@ -131,4 +145,79 @@ proof fn product_is_coprime(a: Int, b: Int, c: Int) {
     scales(x, y * b, common)
     scales(gcd(x, y * b), y, common)
   }
+}
+
+// If a/b and c/d are in lowest terms, what cancels in their sum divides the square of gcd(b, d).
+pub proof fn cancels_in_sum(a: Int, b: Int, c: Int, d: Int) {
+  require b > 0, d > 0, gcd(a.abs(), b) == 1, gcd(c.abs(), d) == 1
+  claim gcd((a * d + c * b).abs(), b * d) == gcd((a * d + c * b).abs(), gcd(b, d) * gcd(b, d))
+
+  // With `shared` taken out once, the sum is top / (shared * x * y).
+  shared = gcd(b, d)
+  (x, y) = (b / shared, d / shared)
+  top = (a * y + c * x).abs()
+  divides_both(b, d)
+  reduces(b, d)
+  prove (a * d + c * b).abs() == top * shared
+  prove b * d == shared * x * y * shared
+  scales(top, shared * x * y, shared)
+  scales(top, shared, shared)
+
+  // Neither x nor y has a factor in common with `top`.
+  sum_is_coprime(a, x, c, y, shared)
+  sum_is_coprime(c, y, a, x, shared)
+  ignores_coprime(top, shared * x, y)
+  ignores_coprime(top, shared, x)
+}
+
+proof fn sum_is_coprime(a: Int, x: Int, c: Int, y: Int, shared: Int) {
+  require x > 0, y > 0, shared > 0, gcd(a.abs(), x * shared) == 1, gcd(y, x) == 1
+  claim gcd((a * y + c * x).abs(), x) == 1
+
+  factor_is_coprime(a.abs(), x, shared)
+  product_is_coprime(a.abs(), y, x)
+  prove (a * y).abs() == a.abs() * y
+  shifted_is_coprime(a * y, x, c)
+}
+
+proof fn factor_is_coprime(a: Int, b: Int, c: Int) {
+  require a >= 0, b > 0, c > 0, gcd(a, b * c) == 1
+  claim gcd(a, b) == 1
+
+  common = gcd(a, b)
+  divides_both(a, b)
+  scales(a / common, b / common * c, common)
+}
+
+proof fn shifted_is_coprime(a: Int, b: Int, count: Int) {
+  require b > 0, gcd(a.abs(), b) == 1
+  claim gcd((a + count * b).abs(), b) == 1
+
+  // What divides the sum and b divides a.
+  sum = a + count * b
+  common = gcd(sum.abs(), b)
+  divides_both(sum.abs(), b)
+  quotient = sum.sign() * (sum.abs() / common) - count * (b / common)
+  prove a == quotient * common
+  prove a.abs() == quotient.abs() * common
+  scales(quotient.abs(), b / common, common)
+}
+
+proof fn ignores_coprime(a: Int, b: Int, c: Int) {
+  require a >= 0, b > 0, c > 0, gcd(a, c) == 1
+  claim gcd(a, b * c) == gcd(a, b)
+
+  // Each divides the other. `wide` divides gcd(a * b, c * b), which is b.
+  (wide, narrow) = (gcd(a, b * c), gcd(a, b))
+  divides_both(a, b)
+  scales(a / narrow, b / narrow * c, narrow)
+  prove narrow <= wide
+
+  divides_both(a, b * c)
+  (x, y) = (a / wide, b * c / wide)
+  scales(a, c, b)
+  scales(x * b, y, wide)
+  prove b == gcd(x * b, y) * wide
+  scales(x, gcd(x * b, y), wide)
+  prove wide <= narrow
 }

@@ -5,7 +5,7 @@ part of fraction
 // gains a bit each time that the count doubles. The denominator is held to the limit, because it
 // could grow by thousands of bits with each term.
 internal type Total { numerator: Integer, denominator: Integer }
-  claim @denominator.value() > 0
+  claim @denominator.value() > 0 and gcd(@numerator.value().abs(), @denominator.value()) == 1
 
 internal fn Total.zero() -> Total {
   claim result.ratio() == Ratio { top: 0, bottom: 1 }
@@ -21,8 +21,11 @@ internal fn Total.add(self, term: Fraction) -> Total fails Overflow {
 
   top = @numerator.mul(term.denominator).add(term.numerator.mul(@denominator))
   bottom = @denominator.mul(term.denominator)
+  common = euclid.of_sum(top.magnitude, @denominator.magnitude, term.denominator.magnitude)
+  proof euclid.cancels_in_sum(@ratio().top, @ratio().bottom, term.top(), term.bottom())
   proof euclid.divides_both(top.value().abs(), bottom.value())
-  (above, below) = lowest_terms(top.magnitude, bottom.magnitude)
+  proof euclid.reduces(top.value().abs(), bottom.value())
+  (above, below) = lowest_terms(top.magnitude, bottom.magnitude, common)
   if below.bit_length() > max_bits { fail Overflow {} }
 
   Total {
