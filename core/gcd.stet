@@ -158,8 +158,6 @@ pub proof fn cancels_in_sum(a: Int, b: Int, c: Int, d: Int) {
   top = (a * y + c * x).abs()
   divides_both(b, d)
   reduces(b, d)
-  prove (a * d + c * b).abs() == top * shared
-  prove b * d == shared * x * y * shared
   scales(top, shared * x * y, shared)
   scales(top, shared, shared)
 
@@ -176,7 +174,6 @@ proof fn sum_is_coprime(a: Int, x: Int, c: Int, y: Int, shared: Int) {
 
   factor_is_coprime(a.abs(), x, shared)
   product_is_coprime(a.abs(), y, x)
-  prove (a * y).abs() == a.abs() * y
   shifted_is_coprime(a * y, x, c)
 }
 
@@ -198,8 +195,6 @@ proof fn shifted_is_coprime(a: Int, b: Int, count: Int) {
   common = gcd(sum.abs(), b)
   divides_both(sum.abs(), b)
   quotient = sum.sign() * (sum.abs() / common) - count * (b / common)
-  prove a == quotient * common
-  prove a.abs() == quotient.abs() * common
   scales(quotient.abs(), b / common, common)
 }
 
@@ -207,17 +202,17 @@ proof fn ignores_coprime(a: Int, b: Int, c: Int) {
   require a >= 0, b > 0, c > 0, gcd(a, c) == 1
   claim gcd(a, b * c) == gcd(a, b)
 
-  // Each divides the other. `wide` divides gcd(a * b, c * b), which is b.
   (wide, narrow) = (gcd(a, b * c), gcd(a, b))
   divides_both(a, b)
   scales(a / narrow, b / narrow * c, narrow)
-  prove narrow <= wide
+  prove narrow <= wide  // It divides `wide`.
 
+  // `wide` divides gcd(a * b, c * b), which is b.
   divides_both(a, b * c)
   (x, y) = (a / wide, b * c / wide)
   scales(a, c, b)
   scales(x * b, y, wide)
   prove b == gcd(x * b, y) * wide
   scales(x, gcd(x * b, y), wide)
-  prove wide <= narrow
+  prove wide <= narrow  // So it divides `narrow`.
 }
