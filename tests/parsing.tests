@@ -210,6 +210,12 @@ test "a dash before a word ends an amount, as does a slash or a superscript afte
   expect known.parse_leading_reading("21.5 °C - probe 4") == (at("294.65", kelvin), "- probe 4")
 }
 
+test "a listed spelling may have a slash or a superscript" {
+  unit = meter.named(each("m / s", "m s⁻²", "/ s", "¹³C"))
+  expect listing([foot.named("m"), unit]).parse_leading_quantity("5 {unit} at noon")
+    == (of("5", unit), "at noon")
+}
+
 test "long text is refused without a long wait" {
   expect known.parse_quantity(" ".repeat(1_000_000)) fails TextError.malformed("")
   expect known.parse_quantity("9".repeat(1_000_000)) fails Overflow {}
