@@ -75,6 +75,8 @@ demo/ has a recipe scaler and a sensor logger. Run one with `stet run demo/recip
   Spellings match character for character, so list a word in each encoding that you expect.
 - **Readings.** Use a `Reading` for a point on a scale, and a `Quantity` for everything else. Code
   that adds two readings doesn't compile.
+- **Floats.** `from_float` takes a float of either size, or any other type of number, as the decimal
+  that it prints as, so 0.1 is 1/10.
 - **Size.** A numerator or denominator can have 4,096 bits (`max_bits`, about 1,233 digits) in
   lowest terms. That also applies to an amount in base units, which is how it's kept. `from_big`
   reduces its arguments first, in a time that grows with the square of their length, so limit any
