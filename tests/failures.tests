@@ -3,7 +3,7 @@ import quantities {
   DivisionByZero, FactorNotPositive, Format, FormatError, Fraction, Incompatible, NotANumber,
   Overflow, Quantity, Reading, TextError, VocabularyError,
 }
-import ./units { kelvin, meter }
+import ./fixtures { kelvin, meter }
 
 test "Incompatible names both dimensions, in the same order for every call" {
   (left, right) = (kelvin.dimension, meter.dimension)

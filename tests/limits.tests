@@ -2,11 +2,7 @@
 import quantities {
   Format, Fraction, Incompatible, Overflow, Prefix, Quantity, Reading, Style, Unit,
 }
-import ./units { celsius, fahrenheit, foot, inch, kelvin, meter, second }
-
-// Twice the first overflows, and so does half of the second.
-const huge = Fraction(2).pow(4095)
-const tiny = Fraction(2).pow(-4095)
+import ./fixtures { celsius, fahrenheit, foot, huge, inch, kelvin, meter, reading_of, second, tiny }
 
 test "quantities overflow only if the answer does" {
   (large, small) = (Quantity(huge, meter), Quantity(tiny, meter))
@@ -71,7 +67,7 @@ test "a display overflows if one of its parts does" {
 }
 
 test "a mean can be taken of readings whose sum is over the limit" {
-  hot = Reading(Fraction.parse("1e1233"), kelvin)
+  hot = reading_of("1e1233", kelvin)
   expect Reading.mean(List.filled(each(2, 3, 1000), hot)) == hot
 }
 
@@ -89,7 +85,7 @@ test "a mean overflows if it's over the limit, or a running total's denominator 
 
 test "an overflow doesn't hide a reading of another dimension" {
   length = Reading(Fraction(1), meter)
-  hot = Reading(Fraction.parse("1e1233"), kelvin)
+  hot = reading_of("1e1233", kelvin)
   expect Reading.mean([hot, hot, length]) fails Incompatible { .. }
   expect Reading.mean([
     Reading(tiny, kelvin),

@@ -1,6 +1,6 @@
 // A line mustn't give back a piece of its amount as the rest. These tests know nothing of where an
 // amount may end. They build lines whose amount is known, and compare with reading that whole.
-import ./vocabulary { known }
+import ./fixtures { known }
 
 // These show the quantity and the reading, each with the rest of its line, or why it's refused.
 fn read_whole(text: Str, rest: Str) -> (Text, Text) {

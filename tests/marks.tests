@@ -1,8 +1,7 @@
 // A vowel sign or a combining accent is part of its word.
 import quantities { Entry, Format, Fraction, Prefix, Quantity, TextError, Unit, Vocabulary }
 import unicode
-import ./units { kilo, meter }
-import ./vocabulary { listing }
+import ./fixtures { kilo, listing, meter }
 
 const gram = Unit.base("mass", "ग्राम")
 

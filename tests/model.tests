@@ -2,14 +2,13 @@
 // the longest number by trying `Fraction.parse` on every prefix, and the longest spelling from a
 // list.
 import quantities {
-  DivisionByZero, Fraction, Incompatible, NotANumber, Overflow, Quantity, Reading, TextError, Unit,
+  DivisionByZero, Fraction, Incompatible, NotANumber, Overflow, Quantity, TextError, Unit,
 }
 import random
 import unicode
-import ./units { celsius, fahrenheit, foot, inch, kelvin, meter, yard }
-import ./vocabulary { listing }
+import ./fixtures { celsius, fahrenheit, foot, inch, kelvin, listing, meter, yard }
 
-const worded_foot = foot.with_plural("fts")
+const plural_foot = foot.with_plural("fts")
 const half_inch = inch.derive("½ in", Fraction(1, 2)).with_plural("½ ins")
 
 // Each unit, with each way that it's written after a number.
@@ -17,8 +16,8 @@ const written: List<(Text, Unit)> = [
   ("m", meter),
   ("yd", yard),
   ("m2", meter.pow(2).named("m2")),
-  ("ft", worded_foot),
-  ("fts", worded_foot),
+  ("ft", plural_foot),
+  ("fts", plural_foot),
   ("'", foot.named("'")),
   ("in", inch),
   ("m in", inch.derive("m in", Fraction(3))),

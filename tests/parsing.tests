@@ -1,47 +1,47 @@
 // Reading amounts from text.
-import quantities {
-  DivisionByZero, Fraction, Incompatible, Overflow, Quantity, Reading, TextError, Unit,
+import quantities { DivisionByZero, Fraction, Incompatible, Overflow, Reading, TextError, Unit }
+import ./fixtures {
+  celsius, cup, fahrenheit, foot, gram, huge, inch, kelvin, known, listing, meter, quantity_of,
+  reading_of,
 }
-import ./units { celsius, fahrenheit, foot, inch, kelvin, meter }
-import ./vocabulary { cup, gram, known, listing }
-
-fn of(amount: Str, unit: Unit) -> Quantity { Quantity(Fraction.parse(amount), unit) }
-
-fn at(amount: Str, unit: Unit) -> Reading { Reading(Fraction.parse(amount), unit) }
 
 test "parts are added, and one sign covers them all" {
-  expect known.parse_quantity("5 ft 11 5/8 in") == of("573/8", inch)
-  expect known.parse_quantity(each("-5'11\"", "−5 ft 11 in", "-5 ft + 11 in")) == of("-71", inch)
-  expect known.parse_quantity(each("5 ft 14 in", "+5ft14in", "5 ft,14 in")) == of("74", inch)
-  expect known.parse_quantity(each("1 cup + 2 tbsp", "9 fl  oz")) == of("9/8", cup)
+  expect known.parse_quantity("5 ft 11 5/8 in") == quantity_of("573/8", inch)
+  expect known.parse_quantity(each("-5'11\"", "−5 ft 11 in", "-5 ft + 11 in"))
+    == quantity_of("-71", inch)
+  expect known.parse_quantity(each("5 ft 14 in", "+5ft14in", "5 ft,14 in"))
+    == quantity_of("74", inch)
+  expect known.parse_quantity(each("1 cup + 2 tbsp", "9 fl  oz")) == quantity_of("9/8", cup)
 }
 
 test "a number by itself is a plain number" {
-  expect known.parse_quantity(each("2.5", " 2 1/2 ", "+2½")) == of("5/2", Unit.one())
-  expect listing([]).parse_quantity("−1e3") == of("-1000", Unit.one())
+  expect known.parse_quantity(each("2.5", " 2 1/2 ", "+2½")) == quantity_of("5/2", Unit.one())
+  expect listing([]).parse_quantity("−1e3") == quantity_of("-1000", Unit.one())
 }
 
 test "any run of white space is one space" {
   space = each(" ", "\t", "\u{a0}", "\u{202f}\r\n ")
-  expect known.parse_quantity(" 1 1/2 cup , 1 ½ fl oz ".replace(" ", space)) == of("27/16", cup)
+  expect known.parse_quantity(" 1 1/2 cup , 1 ½ fl oz ".replace(" ", space))
+    == quantity_of("27/16", cup)
 }
 
 test "the longest number is taken" {
-  expect known.parse_quantity(each("1e3mm", "1.m", ".1E+1 m", "100e-2m")) == of("1", meter)
-  expect known.parse_quantity(each("1½ cups", "1 ½ cup")) == of("3/2", cup)
-  expect known.parse_quantity("3 1/4 cup") == of("13/4", cup)
-  expect known.parse_quantity("3 (1/4 cup)") == of("3/4", cup)
-  expect known.parse_quantity("3 (½ pint)") == of("3", cup)
+  expect known.parse_quantity(each("1e3mm", "1.m", ".1E+1 m", "100e-2m")) == quantity_of("1", meter)
+  expect known.parse_quantity(each("1½ cups", "1 ½ cup")) == quantity_of("3/2", cup)
+  expect known.parse_quantity("3 1/4 cup") == quantity_of("13/4", cup)
+  expect known.parse_quantity("3 (1/4 cup)") == quantity_of("3/4", cup)
+  expect known.parse_quantity("3 (½ pint)") == quantity_of("3", cup)
 
   odd = listing([meter.named("e"), foot.named("e3")])
-  expect odd.parse_quantity("2e") == of("2", meter) and odd.parse_quantity("2 e3") == of("2", foot)
-  expect odd.parse_quantity("2e3") == of("2000", Unit.one())
+  expect odd.parse_quantity("2e") == quantity_of("2", meter)
+    and odd.parse_quantity("2 e3") == quantity_of("2", foot)
+  expect odd.parse_quantity("2e3") == quantity_of("2000", Unit.one())
 }
 
 test "then the longest spelling that no letter follows, without going back" {
   vocabulary = listing([meter, meter.pow(2), foot.named("m x"), inch])
-  expect vocabulary.parse_quantity("2 m^2") == of("2", meter.pow(2))
-  expect vocabulary.parse_quantity("2 m x") == of("2", foot)
+  expect vocabulary.parse_quantity("2 m^2") == quantity_of("2", meter.pow(2))
+  expect vocabulary.parse_quantity("2 m x") == quantity_of("2", foot)
   expect vocabulary.parse_quantity("2 m xé") fails TextError.malformed("xé")
   expect listing([meter, foot.named("m2"), inch])
     .parse_quantity("1 m2 in") fails TextError.malformed("in")
@@ -106,23 +106,23 @@ test "a number fails as it does alone" {
 }
 
 test "otherwise only the final amount can overflow" {
-  expect known.parse_quantity("1e1230 km") == of("1e1233", meter)
+  expect known.parse_quantity("1e1230 km") == quantity_of("1e1233", meter)
   expect known.parse_quantity(
     each("1e1231 km", "1e-1230 in", "1.04e1233 m 1e1233 cm")
   ) fails Overflow {}
-  expect known.parse_quantity("1e-1230 in 4.6e-1230 mm") == of("3e-1232", meter)
+  expect known.parse_quantity("1e-1230 in 4.6e-1230 mm") == quantity_of("3e-1232", meter)
 }
 
 test "only a reading is moved by its unit's zero" {
-  expect known.parse_reading("20 °C") == at("68", fahrenheit)
-  expect known.parse_quantity("20 °C") == of("36", fahrenheit)
-  expect known.parse_reading("−40 °F") == at("-40", celsius)
-  expect known.parse_reading("2.5") == at("5/2", Unit.one())
+  expect known.parse_reading("20 °C") == reading_of("68", fahrenheit)
+  expect known.parse_quantity("20 °C") == quantity_of("36", fahrenheit)
+  expect known.parse_reading("−40 °F") == reading_of("-40", celsius)
+  expect known.parse_reading("2.5") == reading_of("5/2", Unit.one())
 }
 
 test "a reading's units share a zero, which is applied once" {
-  expect known.parse_reading("-1 °C 500 m°C") == at("271.65", kelvin)
-  expect known.parse_quantity("1 °C 1 °F") == of("14/9", kelvin)
+  expect known.parse_reading("-1 °C 500 m°C") == reading_of("271.65", kelvin)
+  expect known.parse_quantity("1 °C 1 °F") == quantity_of("14/9", kelvin)
   expect known.parse_reading(
     each("1 °C 1 °F", "1 °C 0 °F 1 m°C", "1 K 1 m°C")
   ) fails TextError.different_zeros
@@ -130,7 +130,6 @@ test "a reading's units share a zero, which is applied once" {
 }
 
 test "a reading overflows only if it's over the limit once its zero is applied" {
-  huge = Fraction(2).pow(4095)
   steep = listing([kelvin.derive("u", Fraction(2), zero: huge.neg())])
   expect steep.parse_reading("{huge} u") == Reading(huge, kelvin)
   expect steep.parse_quantity("{huge} u") fails Overflow {}
@@ -139,20 +138,20 @@ test "a reading overflows only if it's over the limit once its zero is applied" 
 
 test "the start of a line is read, and the rest is given back" {
   for (line, quantity, rest) in [
-    ("1½ cups plain flour", of("3/2", cup), "plain flour"),
-    ("1 cup, sifted", of("1", cup), ", sifted"),
-    ("1 cup + 2 tbsp + a pinch", of("9/8", cup), "+ a pinch"),
-    (" 9 fl  oz\u{a0} whole\u{a0} milk \n", of("9/8", cup), "whole\u{a0} milk \n"),
-    ("5 ft 11 in ", of("71", inch), ""),
-    ("2 large eggs", of("2", Unit.one()), "large eggs"),
-    ("2, beaten", of("2", Unit.one()), ", beaten"),
-    ("2 to 3 cups", of("2", Unit.one()), "to 3 cups"),
-    ("-2", of("-2", Unit.one()), ""),
+    ("1½ cups plain flour", quantity_of("3/2", cup), "plain flour"),
+    ("1 cup, sifted", quantity_of("1", cup), ", sifted"),
+    ("1 cup + 2 tbsp + a pinch", quantity_of("9/8", cup), "+ a pinch"),
+    (" 9 fl  oz\u{a0} whole\u{a0} milk \n", quantity_of("9/8", cup), "whole\u{a0} milk \n"),
+    ("5 ft 11 in ", quantity_of("71", inch), ""),
+    ("2 large eggs", quantity_of("2", Unit.one()), "large eggs"),
+    ("2, beaten", quantity_of("2", Unit.one()), ", beaten"),
+    ("2 to 3 cups", quantity_of("2", Unit.one()), "to 3 cups"),
+    ("-2", quantity_of("-2", Unit.one()), ""),
   ] {
     expect known.parse_leading_quantity(line) == (quantity, rest)
   }
 
-  expect known.parse_leading_reading("21.5 °C probe 4") == (at("294.65", kelvin), "probe 4")
+  expect known.parse_leading_reading("21.5 °C probe 4") == (reading_of("294.65", kelvin), "probe 4")
   expect known.parse_leading_reading("1 °C 1 °F probe") fails TextError.different_zeros
 }
 
@@ -197,23 +196,24 @@ test "a dash or a slash doesn't cut an amount short" {
 
 test "a dash before a word ends an amount, as does a slash or a superscript after a unit" {
   for (line, quantity, rest) in [
-    ("1 cup - sifted", of("1", cup), "- sifted"),
-    ("250 g / 9 oz butter", of("250", gram), "/ 9 oz butter"),
-    ("5 g ¹³C", of("5", gram), "¹³C"),
-    ("5 ft + 3 in tall", of("63", inch), "tall"),
-    ("5 m / s", of("5", meter), "/ s"),
-    ("9.81 m s⁻²", of("9.81", meter), "s⁻²"),
+    ("1 cup - sifted", quantity_of("1", cup), "- sifted"),
+    ("250 g / 9 oz butter", quantity_of("250", gram), "/ 9 oz butter"),
+    ("5 g ¹³C", quantity_of("5", gram), "¹³C"),
+    ("5 ft + 3 in tall", quantity_of("63", inch), "tall"),
+    ("5 m / s", quantity_of("5", meter), "/ s"),
+    ("9.81 m s⁻²", quantity_of("9.81", meter), "s⁻²"),
   ] {
     expect known.parse_leading_quantity(line) == (quantity, rest)
   }
 
-  expect known.parse_leading_reading("21.5 °C - probe 4") == (at("294.65", kelvin), "- probe 4")
+  expect known.parse_leading_reading("21.5 °C - probe 4")
+    == (reading_of("294.65", kelvin), "- probe 4")
 }
 
 test "a listed spelling may have a slash or a superscript" {
   unit = meter.named(each("m / s", "m s⁻²", "/ s", "¹³C"))
   expect listing([foot.named("m"), unit]).parse_leading_quantity("5 {unit} at noon")
-    == (of("5", unit), "at noon")
+    == (quantity_of("5", unit), "at noon")
 }
 
 test "long text is refused without a long wait" {

@@ -1,7 +1,10 @@
 import quantities {
   Format, FormatError, Fraction, Incompatible, Overflow, Parts, Quantity, Reading, Style, Unit,
 }
-import ./units { celsius, foot, hour, inch, kelvin, meter, milli, second, yard }
+import ./fixtures {
+  Positive, celsius, foot, hour, huge, inch, kelvin, meter, milli, quantity_of, reading_of, second,
+  yard,
+}
 
 fn parts(is_negative: Bool, amounts: [Int]) -> Parts {
   Parts { is_negative, amounts: amounts.map(amount => Fraction(amount)) }
@@ -9,9 +12,9 @@ fn parts(is_negative: Bool, amounts: [Int]) -> Parts {
 
 test "rounding carries through every unit" {
   format = Format([yard, foot, inch])
-  expect format.parts(Quantity(Fraction.parse("71.5"), inch)) == parts(false, [2, 0, 0])
-  expect format.parts(Quantity(Fraction.parse("-71.49"), inch)) == parts(true, [1, 2, 11])
-  expect format.parts(Quantity(Fraction.parse("-0.49"), inch)) == parts(false, [0, 0, 0])
+  expect format.parts(quantity_of("71.5", inch)) == parts(false, [2, 0, 0])
+  expect format.parts(quantity_of("-71.49", inch)) == parts(true, [1, 2, 11])
+  expect format.parts(quantity_of("-0.49", inch)) == parts(false, [0, 0, 0])
 }
 
 test "a unit needn't be a whole number of the next one" {
@@ -19,7 +22,7 @@ test "a unit needn't be a whole number of the next one" {
   year = day.derive("y", Fraction.parse("365.25"))
   format = Format([year, day, hour])
   expect format.parts(Quantity(Fraction(366), day)) == parts(false, [1, 0, 18])
-  expect format.parts(Quantity(Fraction.parse("365.24"), day)) == parts(false, [1, 0, 0])
+  expect format.parts(quantity_of("365.24", day)) == parts(false, [1, 0, 0])
 }
 
 test "a format that couldn't carry properly is refused" {
@@ -39,15 +42,15 @@ test "a format that couldn't carry properly is refused" {
 test "a format refuses what it can't show" {
   expect Format([foot]).parts(Quantity(Fraction(1), second)) fails Incompatible { .. }
   expect Format([foot]).reading_parts(Reading(Fraction(1), second)) fails Incompatible { .. }
-  expect Format([inch]).parts(Quantity(Fraction(2).pow(4095), meter)) fails Overflow {}
+  expect Format([inch]).parts(Quantity(huge, meter)) fails Overflow {}
 }
 
 test "a reading is measured from the zero that its units share" {
-  frost = Reading(Fraction.parse("271.9"), kelvin)
+  frost = reading_of("271.9", kelvin)
   expect Format([celsius, celsius.prefixed(milli)]).reading_parts(frost) == parts(true, [1, 250])
   mixed = Format([celsius, kelvin.prefixed(milli)])
   expect mixed.reading_parts(frost) fails FormatError.different_zeros
-  expect mixed.parts(Quantity(Fraction.parse("1.25"), kelvin)) == parts(false, [1, 250])
+  expect mixed.parts(quantity_of("1.25", kelvin)) == parts(false, [1, 250])
 }
 
 test "one unit that doesn't belong is found anywhere in a format" {
@@ -114,8 +117,6 @@ test "yards, feet and quarter inches agree with an odometer" {
       == Parts { is_negative: quarters < 0, amounts }
   }
 }
-
-type Positive = u8 where it > 0
 
 test "the parts add up to the amount, rounded once" (
   top: i32,

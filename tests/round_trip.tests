@@ -2,8 +2,9 @@
 // plurals are and whatever else the vocabulary lists.
 import quantities { Format, Fraction, Notation, Overflow, Quantity, Reading, Style, Unit }
 import random
-import ./units { celsius, foot, inch, meter }
-import ./vocabulary { centi, cup, half_pint, known, listing }
+import ./fixtures {
+  Positive, celsius, centi, cup, foot, half_pint, inch, known, listing, meter, tiny,
+}
 
 test "a symbol in parentheses reads back" {
   cups = Quantity(Fraction(3), cup)
@@ -35,8 +36,6 @@ fn add_awkward(edit units: List<Unit>, unit: Unit, has_plural: Bool, edit rng: r
     return
   }
 }
-
-type Positive = u8 where it > 0
 
 test "what a format shows reads back" (
   seed: Int,
@@ -79,7 +78,6 @@ test "a display in two systems reads back" (hundredths: i16, show_zeros: Bool) {
 }
 
 test "the longest numbers that a format writes read back" {
-  tiny = Fraction(2).pow(-4095)
   longest = Quantity(Fraction(2).sub(tiny), meter)
   format = Format([meter], Style { step: tiny, notation: each(Notation.all) })
   expect known.parse_quantity(format.text(longest)) == longest

@@ -1,8 +1,6 @@
 import quantities { Format, Fraction, Notation, Quantity, Reading, Style, Unit }
-import ./units { celsius, fahrenheit, foot, hour, inch, meter, minute, second }
-
-pub fn show(format: Format, amount: Str, unit: Unit) -> Text {
-  format.text(Quantity(Fraction.parse(amount), unit))
+import ./fixtures {
+  Positive, celsius, fahrenheit, foot, hour, inch, meter, minute, scoop, second, show, tiny,
 }
 
 test "five feet twelve inches is six feet" {
@@ -98,9 +96,6 @@ test "a plain number has no symbol" {
 test "a symbol that starts with a digit doesn't run into its number" {
   per_second = Unit.one().div(second)
   expect show(Format([per_second], Style { gap: "" }), "5", per_second) == "5(1/s)"
-
-  cup = Unit.base("volume", "cup")
-  scoop = cup.derive("1/4 cup", Fraction(1, 4))
   expect show(Format([scoop]), "3", scoop) == "3 (1/4 cup)"
 }
 
@@ -133,8 +128,6 @@ test "a sensor's 32-bit float is rounded from the decimal that it prints as" {
   expect Format([celsius], Style { step: Fraction(1, 10) }).reading_text(sensed) == "21.6 °C"
 }
 
-type Positive = u8 where it > 0
-
 test "the text says exactly what the parts do" (
   top: Int,
   bottom: Positive,
@@ -163,7 +156,6 @@ test "the text says exactly what the parts do" (
 }
 
 test "the longest decimal is written in full" {
-  tiny = Fraction(2).pow(-4095)
   text = Format([Unit.one()], Style { step: tiny }).text(Quantity(tiny, Unit.one()))
   expect text.size == 4097 and Fraction.parse(text) == tiny
 }

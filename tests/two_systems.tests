@@ -1,10 +1,9 @@
 // An amount that's given in two systems, as in "8 oz, 225 g", mustn't be added to itself.
 import quantities { Entry, Fraction, Overflow, Quantity, TextError, Vocabulary }
-import ./units { celsius, fahrenheit, foot, inch, kilo, meter }
-import ./vocabulary { centi, gram, listing }
-
-const ounce = gram.derive("oz", Fraction.parse("28.349523125"))
-const pound = ounce.derive("lb", Fraction(16))
+import ./fixtures {
+  Positive, celsius, centi, fahrenheit, foot, gram, huge, inch, kilo, listing, meter, ounce, pound,
+  quantity_of, tiny,
+}
 
 const both = Vocabulary([
   Entry { unit: meter, prefixes: [centi] },
@@ -41,12 +40,11 @@ test "a smaller part is added, and so is one whose unit divides the one before i
     ("1 ft 30.47 cm", "0.6095", meter),
     ("1 lb 450 g", "903.59237", gram),
   ] {
-    expect both.parse_quantity(text) == Quantity(Fraction.parse(amount), unit)
+    expect both.parse_quantity(text) == quantity_of(amount, unit)
   }
 }
 
 test "the check doesn't overflow where the units' ratio would" {
-  (huge, tiny) = (Fraction(2).pow(4095), Fraction(2).pow(-4095))
   (large, whole, odd) =
     (meter.derive("L", huge), meter.derive("w", tiny), meter.derive("o", Fraction(3, 1024)))
   vocabulary = listing([large, whole, odd])
@@ -54,8 +52,6 @@ test "the check doesn't overflow where the units' ratio would" {
   expect vocabulary.parse_quantity("1 L {huge} w") == Quantity(huge.add(Fraction(1)), meter)
   expect vocabulary.parse_quantity("1 L 1024 o") == Quantity(huge.add(Fraction(3)), meter)
 }
-
-type Positive = u8 where it > 0
 
 test "one or more of a unit is never added to its own conversion" (
   extra: u16,

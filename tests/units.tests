@@ -1,25 +1,8 @@
-// How units are declared, and the units that the other tests share.
+// How units are declared.
 import quantities { FactorNotPositive, Fraction, Incompatible, Overflow, Prefix, Quantity, Unit }
-
-pub const kilo = Prefix { symbol: "k", factor: Fraction(1000) }
-pub const milli = Prefix { symbol: "m", factor: Fraction(1, 1000) }
-
-pub const meter = Unit.base("length", "m")
-pub const inch = meter.derive("in", Fraction.parse("0.0254"))
-pub const foot = inch.derive("ft", Fraction(12))
-pub const yard = foot.derive("yd", Fraction(3))
-pub const mile = yard.derive("mi", Fraction(1760))
-
-pub const second = Unit.base("time", "s")
-pub const minute = second.derive("min", Fraction(60))
-pub const hour = minute.derive("h", Fraction(60))
-
-pub const kilogram = Unit.base("mass", "kg")
-pub const joule = kilogram.mul(meter.pow(2)).div(second.pow(2)).named("J")
-
-pub const kelvin = Unit.base("temperature", "K")
-pub const celsius = kelvin.derive("°C", Fraction(1), zero: Fraction.parse("273.15"))
-pub const fahrenheit = celsius.derive("°F", Fraction(5, 9), zero: Fraction(-160, 9))
+import ./fixtures {
+  celsius, fahrenheit, foot, hour, inch, joule, kelvin, kilo, kilogram, meter, mile, milli, second,
+}
 
 test "factors match the published ones" {
   expect mile.factor_to(meter.prefixed(kilo)) == Fraction.parse("1.609344")

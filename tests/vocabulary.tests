@@ -1,33 +1,11 @@
-// How a vocabulary is made, and the one that the tests of reading share.
+// How a vocabulary is made, and what it finds.
 import quantities {
-  Entry, FactorNotPositive, Fraction, Overflow, Prefix, Unit, Vocabulary, VocabularyError,
+  Entry, FactorNotPositive, Fraction, Overflow, Prefix, Vocabulary, VocabularyError,
 }
-import ./units { celsius, fahrenheit, foot, inch, kelvin, kilo, meter, milli, minute, second }
-
-pub const gram = Unit.base("mass", "g")
-pub const liter = Unit.base("volume", "l")
-pub const cup = liter.derive("cup", Fraction(1, 4))
-pub const half_pint = cup.named("½ pint")
-const scoop = cup.derive("1/4 cup", Fraction(1, 4))
-pub const centi = Prefix { symbol: "c", factor: Fraction(1, 100) }
-
-pub const known = Vocabulary([
-  Entry { unit: meter, prefixes: [kilo, centi, milli] },
-  Entry { unit: kelvin },
-  Entry { unit: gram },
-  Entry { unit: liter },
-  Entry { unit: inch, spellings: ["\""] },
-  Entry { unit: foot, spellings: ["'"] },
-  Entry { unit: celsius, prefixes: [milli] },
-  Entry { unit: fahrenheit },
-  Entry { unit: cup, spellings: ["cups"] },
-  Entry { unit: cup.derive("tbsp", Fraction(1, 16)) },
-  Entry { unit: cup.derive("fl oz", Fraction(1, 8)) },
-  Entry { unit: scoop },
-  Entry { unit: half_pint },
-])
-
-pub fn listing(units: [Unit]) -> Vocabulary { Vocabulary(units.map(unit => Entry { unit })) }
+import ./fixtures {
+  celsius, cup, foot, huge, inch, kelvin, kilo, known, listing, liter, meter, milli, minute, scoop,
+  second,
+}
 
 test "a unit is looked up by its symbol, another spelling or a prefixed symbol" {
   expect known.find("cup") == cup and known.find("cups") == cup and known.find("1/4 cup") == scoop
@@ -43,9 +21,9 @@ test "a prefix doesn't apply to a unit's other spellings" {
 
 test "any run of white space in a spelling is one space" {
   spaces: List<Text> = [" ", "  ", "\t", "\u{a0}", "\u{202f} \n"]
-  ounce = cup.named("fl{each(spaces)}oz")
-  expect listing([ounce]).find("fl{each(spaces)}oz") == ounce
-  expect listing([ounce, liter.named("fl oz")]) fails VocabularyError.ambiguous("fl oz")
+  fluid_ounce = cup.named("fl{each(spaces)}oz")
+  expect listing([fluid_ounce]).find("fl{each(spaces)}oz") == fluid_ounce
+  expect listing([fluid_ounce, liter.named("fl oz")]) fails VocabularyError.ambiguous("fl oz")
 }
 
 test "a spelling can't stand for units that differ" {
@@ -93,7 +71,5 @@ test "a prefixed unit is checked like any other" {
   expect Vocabulary([
     Entry { unit: meter, prefixes: [Prefix { ..kilo, factor: Fraction(0) }] },
   ]) fails FactorNotPositive { symbol: "km", .. }
-  expect Vocabulary([
-    Entry { unit: meter.derive("x", Fraction(2).pow(4095)), prefixes: [kilo] },
-  ]) fails Overflow {}
+  expect Vocabulary([Entry { unit: meter.derive("x", huge), prefixes: [kilo] }]) fails Overflow {}
 }
