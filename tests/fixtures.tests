@@ -22,9 +22,10 @@ pub const second = Unit.base("time", "s")
 pub const minute = second.derive("min", Fraction(60))
 pub const hour = minute.derive("h", Fraction(60))
 
-// Each of these is a base unit, so the gram and the kilogram are incompatible.
+// Each of these is a base unit, so they don't mix.
 pub const gram = Unit.base("mass", "g")
 pub const kilogram = Unit.base("mass", "kg")
+pub const hindi_gram = Unit.base("mass", "ग्राम")
 
 pub const ounce = gram.derive("oz", Fraction.parse("28.349523125"))
 pub const pound = ounce.derive("lb", Fraction(16))

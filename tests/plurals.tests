@@ -16,14 +16,6 @@ test "a plural replaces any earlier one, and leaves the rest of the unit alone" 
     == (unit.symbol, unit.dimension, unit.factor, unit.zero)
 }
 
-test "a prefix goes before a plural as it does before a symbol" {
-  expect grams.prefixed(long_kilo).plural == "kilograms"
-    and tablespoon.prefixed(long_kilo).plural is none
-  word = each("fluid ounces", "m3", "1/4 cups", "", "1")
-  expect cups.with_plural(word).prefixed(long_kilo).plural
-    == cups.named(word).prefixed(long_kilo).symbol
-}
-
 test "no other new unit has a plural" {
   for unit in [
     kelvin,
@@ -41,12 +33,6 @@ test "no other new unit has a plural" {
 test "a plural changes no conversion" {
   expect Quantity(Fraction(3), cups).amount_in(tablespoon) == Fraction(48)
   expect Reading(Fraction(20), degrees).amount_in(kelvin) == Fraction.parse("293.15")
-}
-
-test "whatever is printed without a format uses the symbol" {
-  expect "{feet}" == "foot" and "{cups.div(feet).mul(grams.pow(2))}" == "(cup/foot)·gram^2"
-  expect "{Quantity(Fraction(3), cups)}" == "3 cup"
-  expect "{Reading(Fraction(3), feet)}" == "a reading of 36 inch"
 }
 
 test "a number that's more than 0 and at most 1 gets the symbol, and any other the plural" {
@@ -90,17 +76,6 @@ test "of the units that are made from another, only a prefixed one is shown with
   expect show(Format([cups.named("c")]), "4", cups) == "4 c"
   expect show(Format([cups.derive("pint", Fraction(2))]), "4", cups) == "2 pint"
   expect show(Format([feet.pow(2)]), "3", feet.pow(2)) == "3 foot^2"
-}
-
-test "a plural is written after its number as a symbol would be" {
-  expect show(Format([scoops]), "3/4", cups) == "3 (1/4 cups)"
-  expect show(Format([cups.with_plural("cupfuls")]), "2", cups) == "2 cupfuls"
-
-  // The symbol has no say in whether the plural is bare or in parentheses.
-  words: List<Text> = ["cups", "½ pints", ".5 l", "1", ""]
-  (symbol, plural, style) = (each(words), each(words), Style { gap: each("", " ", "_") })
-  expect show(Format([cups.named(symbol).with_plural(plural)], style), "3", cups)
-    == show(Format([cups.named(plural)], style), "3", cups)
 }
 
 test "a format's failures name the symbol" {

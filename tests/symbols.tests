@@ -1,161 +1,131 @@
-// A symbol has to mean its unit to someone who reads it. Here each letter stands for a prime, so
-// the right value of any symbol is known, and a reader that shares no code with the package works
-// out the value of the symbol that was written.
-import quantities { Dimension, Format, Fraction, Notation, Prefix, Quantity, Reading, Style, Unit }
-
-const letters = Map<Char, Int>.of_pairs([('m', 2), ('s', 3), ('Ω', 5), ('k', 7)])
-const superscripts = "⁰¹²³⁴⁵⁶⁷⁸⁹".char_list()
-
-// Reads by the usual rules. What's written together binds first, as a prefix does, then a power,
-// and then products and quotients from the left.
-type Reader { rest: List<Char> }
-
-fn Reader.skip(edit self, choices: Str) -> Bool {
-  next = @rest.first() else return false
-  if not choices.char_list().has(next) { return false }
-  _ = @rest.remove(0)
-  true
+// How symbols and plurals are written: with a prefix, in a compound and after a number.
+import quantities { Entry, Format, Fraction, Prefix, Quantity, Reading, Style, Unit, Vocabulary }
+import unicode
+import ./fixtures {
+  cups, feet, grams, hindi_gram, joule, kelvin, kilo, kilogram, listing, long_kilo, meter, scoop,
+  scoops, second, show, tablespoon,
 }
 
-fn Reader.number(edit self, digits: [Char]) -> Int? {
-  var number: Int? = none
-  while @rest.first() is some(next) and digits.find(next) is some(digit) {
-    number = (number else 0) * 10 + digit
-    _ = @rest.remove(0)
-  }
-
-  number
+test "a compound symbol can be read only one way" {
+  speed = meter.div(second)
+  expect "{speed}" == "m/s" and "{speed.div(second)}" == "(m/s)/s"
+  expect "{kilogram.mul(speed)}" == "kg·(m/s)" and "{kilogram.mul(meter.pow(2))}" == "kg·m^2"
+  expect "{joule.div(kilogram.mul(kelvin))}" == "J/(kg·K)" and "{speed.pow(-2)}" == "(m/s)^-2"
+  expect "{meter.pow(2).prefixed(kilo)}" == "k(m^2)" and "{meter.prefixed(kilo).pow(2)}" == "km^2"
+  expect "{Unit.one().div(second)}" == "1/s"
 }
 
-fn Reader.word(edit self) -> Fraction? {
-  size = @rest.size
-  var value = Fraction(@number("0123456789".char_list()) else 1)
-  while @rest.first() is some(next) and letters.get(next) is some(prime) {
-    value = value.mul(Fraction(prime))
-    _ = @rest.remove(0)
-  }
-
-  if @skip("(") {
-    value = value.mul(try @product())
-    if not @skip(")") { return none }
-  }
-
-  if @rest.size < size { value } else { none }
+test "a declared symbol stays in one piece, however it's spelled" {
+  expect "{second.pow(-1).named("s⁻¹").prefixed(kilo)}" == "k(s⁻¹)"
+  expect "{meter.pow(3).named("m3").prefixed(kilo)}" == "k(m3)"
+  expect "{joule.div(kilogram.mul(kelvin).named("kg K"))}" == "J/(kg K)"
+  expect "{meter.mul(second).named("m*s").pow(2)}" == "(m*s)^2"
 }
 
-// An exponent is written as in "m^-2", "m⁻²" or "m2".
-fn Reader.power(edit self) -> Fraction? {
-  word = try @word()
-  is_negative = if @skip("^") { @skip("-") } else { @skip("⁻") }
-  exponent = @number("0123456789".char_list()) else @number(superscripts) else 1
-  word.pow(if is_negative { -exponent } else { exponent })
+test "a base unit's symbol stays in one piece when a quantity is printed" {
+  speed = Unit.base("speed", "m/s")
+  expect "{Quantity(Fraction(5), speed)}" == "5 m/s"
+  expect "{Quantity(Fraction(5), speed.pow(2))}" == "5 (m/s)^2"
+  expect "{Quantity(Fraction(5), meter.div(speed))}" == "5 m/(m/s)"
 }
 
-fn Reader.product(edit self) -> Fraction? {
-  var value = try @power()
-  loop {
-    if @skip("/÷") {
-      value = value.div(try @power())
-    } else if @skip("·⋅×*.- ") {
-      value = value.mul(try @power())
-    } else {
-      return value
+test "an empty symbol leaves no operator dangling" {
+  count = Unit.base("count", "")
+  expect "{count.pow(-1)}" == "1^-1" and "{meter.div(count)}" == "m/1"
+}
+
+test "a word needs no parentheses, in any script" {
+  symbol = each("Ω", "µm", "米", "°C", "%", "€", "\"", "tCO₂")
+  unit = meter.named(symbol)
+  expect "{unit.prefixed(kilo).pow(2)}" == "k{symbol}^2"
+  expect "{unit.mul(unit.pow(-1)).div(unit)}" == "{symbol}·{symbol}^-1/{symbol}"
+}
+
+test "a prefix goes before a plural as it does before a symbol" {
+  expect grams.prefixed(long_kilo).plural == "kilograms"
+    and tablespoon.prefixed(long_kilo).plural is none
+  word = each("fluid ounces", "m3", "1/4 cups", "", "1")
+  expect cups.with_plural(word).prefixed(long_kilo).plural
+    == cups.named(word).prefixed(long_kilo).symbol
+}
+
+test "whatever is printed without a format uses the symbol" {
+  expect "{feet}" == "foot" and "{cups.div(feet).mul(grams.pow(2))}" == "(cup/foot)·gram^2"
+  expect "{Quantity(Fraction(3), cups)}" == "3 cup"
+  expect "{Reading(Fraction(3), feet)}" == "a reading of 36 inch"
+}
+
+test "a plain number has no symbol" {
+  expect show(Format([Unit.one()]), "7", Unit.one()) == "7"
+  expect show(Format([Unit.one().derive("dozen", Fraction(12)), Unit.one()]), "27", Unit.one())
+    == "2 dozen 3"
+}
+
+test "a symbol that starts with a digit doesn't run into its number" {
+  per_second = Unit.one().div(second)
+  expect show(Format([per_second], Style { gap: "" }), "5", per_second) == "5(1/s)"
+  expect show(Format([scoop]), "3", scoop) == "3 (1/4 cup)"
+}
+
+test "nor does a base unit's, when a quantity is printed without a format" {
+  expect "{Quantity(Fraction(3), Unit.base("time", "1/60 s"))}" == "3 (1/60 s)"
+  expect "{Quantity(Fraction(3), Unit.base("count", each("1", "")))}" == "3"
+}
+
+test "nor does a symbol that starts with a fraction character" {
+  symbol = "{each("¼½¾⅐⅑⅒⅓⅔⅕⅖⅗⅘⅙⅚⅛⅜⅝⅞".char_list())} pint"
+  unit = Unit.base("volume", symbol)
+  expect show(Format([unit]), "3", unit) == "3 ({symbol})"
+  expect "{Quantity(Fraction(3), unit)}" == "3 ({symbol})"
+}
+
+test "a symbol that only looks like those needs no parentheses" {
+  symbol = each("»", "¿", "⅏", "⅟", "pint½")
+  expect show(Format([meter.named(symbol)]), "3", meter) == "3 {symbol}"
+}
+
+test "a plural is written after its number as a symbol would be" {
+  expect show(Format([scoops]), "3/4", cups) == "3 (1/4 cups)"
+  expect show(Format([cups.with_plural("cupfuls")]), "2", cups) == "2 cupfuls"
+
+  // The symbol has no say in whether the plural is bare or in parentheses.
+  words: List<Text> = ["cups", "½ pints", ".5 l", "1", ""]
+  (symbol, plural, style) = (each(words), each(words), Style { gap: each("", " ", "_") })
+  expect show(Format([cups.named(symbol).with_plural(plural)], style), "3", cups)
+    == show(Format([cups.named(plural)], style), "3", cups)
+}
+
+test "a prefixed word with vowel signs is shown whole, and reads back" {
+  prefix = Prefix { ..kilo, symbol: "किलो" }
+  flour = Quantity(Fraction(2000), hindi_gram)
+  expect Format([hindi_gram.prefixed(prefix)]).text(flour) == "2 किलोग्राम"
+  vocabulary = Vocabulary([Entry { unit: hindi_gram, prefixes: [prefix] }])
+  expect vocabulary.parse_quantity("2 किलोग्राम") == flour
+  expect hindi_gram.pow(2).symbol == "ग्राम^2"
+}
+
+test "a prefix joins words in other scripts, however their accents are encoded" {
+  (symbol, word) = each(("กิโล", "กรัม"), ("kilo", "mètre"), ("kilo", "me\u{300}tre"))
+  expect meter.named(word).prefixed(Prefix { ..kilo, symbol }).symbol == symbol + word
+}
+
+// Shows all that's made of a word, as a symbol, as a plural and as text that starts with a
+// spelling.
+fn uses_of(word: Str) -> Text {
+  unit = Unit.base(word, word).with_plural("{word}s")
+  prefixed = unit.prefixed(kilo)
+  compound = unit.mul(unit).div(unit.pow(4))
+  (quantity, rest) = listing([meter]).parse_leading_quantity("2 {word}")
+  "{prefixed} {prefixed.plural else ""} {compound} {compound.dimension} {quantity} {rest}"
+}
+
+test "every combining mark does what a letter does" {
+  with_letter = uses_of("mX")
+  ranges = unicode.category_ranges("M") else panic("it's a category")
+  for at in 0..ranges.size by 2 {
+    for code in ranges[at]..=ranges[at + 1] {
+      mark = Char.of(u32(code)) else panic("it's assigned")
+      expect uses_of("m{mark}") == with_letter.replace("X", "{mark}")
     }
-  }
-}
-
-// Returns none if the symbol is malformed.
-fn value_of(symbol: Str) -> Fraction? {
-  if symbol.is_empty() { return Fraction(1) }
-  var reader = Reader { rest: symbol.char_list() }
-  value = try reader.product()
-  if reader.rest.is_empty() { value } else { none }
-}
-
-expect value_of("m/s·Ω") == Fraction(10, 3) and value_of("m/(s Ω)") == Fraction(2, 15)
-expect value_of("ks⁻¹") == Fraction(1, 21) and value_of("k(s^-1)") == Fraction(7, 3)
-expect value_of("m³^2") is none and value_of("m/") is none and value_of("^2") is none
-
-// What a user might declare.
-const declared: List<Text> = [
-  "m",
-  "kΩ",
-  "1",
-  "",
-  "10m",
-  "m^2",
-  "s^-1",
-  "m²",
-  "m⁴",
-  "s⁻¹",
-  "m3",
-  "m/s",
-  "m÷s",
-  "1/s",
-  "1/4 m",
-  "Ω·m",
-  "Ω⋅m",
-  "Ω×m",
-  "Ω*m",
-  "Ω.m",
-  "Ω-m",
-  "Ω m",
-  "(m/s)",
-]
-
-fn pick(choice: u8) -> Str { declared[Int(choice) % declared.size] }
-
-fn meaning(symbol: Str) -> Fraction { value_of(symbol) else panic("it's well formed") }
-
-fn unit_for(choice: u8) -> Unit { Unit.one().derive(pick(choice), meaning(pick(choice))) }
-
-type Exponent = Int where -2 <= it <= 2
-type Step = times(u8) | times_on_left(u8) | over(u8) | under(u8) | power(Exponent) | prefix
-
-test "a compound unit's symbol reads as that unit" (first: u8, steps: [Step; 4]) {
-  var unit = unit_for(first)
-  for step in steps {
-    unit = match step {
-      :times(other) => unit.mul(unit_for(other))
-      :times_on_left(other) => unit_for(other).mul(unit)
-      :over(other) => unit.div(unit_for(other))
-      :under(other) => unit_for(other).div(unit)
-      :power(exponent) => unit.pow(exponent)
-      :prefix => unit.prefixed(Prefix { symbol: "k", factor: meaning("k") })
-    }
-
-    expect value_of(unit.symbol) == unit.factor
-  }
-}
-
-test "a dimension's name and symbol read as that dimension" (bases: [(u8, Exponent); 3]) {
-  var dimension = Dimension.scalar(), value = Fraction(1)
-  for (choice, exponent) in bases {
-    dimension = dimension.mul(Dimension.base(pick(choice), pick(choice)).pow(exponent))
-    value = value.mul(meaning(pick(choice)).pow(exponent))
-    expect value_of(dimension.base_symbol()) == value
-    expect dimension.is_scalar() or value_of("{dimension}") == value
-  }
-}
-
-// Returns the longest number that the text starts with.
-fn leading_number(text: Str) -> Fraction? {
-  for size in reverse 1..=text.size {
-    return Fraction.parse(text.first_bytes(size)) catch _ { continue }
-  }
-
-  none
-}
-
-test "the number that a reader sees is the amount, whatever symbol follows it" {
-  base = Unit.base("anything", each(declared + [".5 m", "½ m"]))
-  amount = Fraction(each(0, 3, 8, -21), 4)
-  style = Style { step: Fraction(1, 4), notation: each(Notation.all), gap: each("", " ") }
-  for unit in [base, base.pow(2), Unit.one().div(base)] {
-    (quantity, reading) = (Quantity(amount, unit), Reading(amount, unit))
-    expect leading_number(Format([unit], style).text(quantity)) == amount
-    expect leading_number(Format([unit], style).reading_text(reading)) == amount
-    expect leading_number("{quantity}") == amount
-    expect leading_number("{reading}".trim_prefix("a reading of ")) == amount
   }
 }

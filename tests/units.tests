@@ -1,7 +1,7 @@
 // How units are declared.
-import quantities { FactorNotPositive, Fraction, Incompatible, Overflow, Prefix, Quantity, Unit }
+import quantities { FactorNotPositive, Fraction, Incompatible, Overflow, Prefix, Unit }
 import ./fixtures {
-  celsius, fahrenheit, foot, hour, inch, joule, kelvin, kilo, kilogram, meter, mile, milli, second,
+  celsius, fahrenheit, foot, hour, inch, joule, kelvin, kilo, meter, mile, milli, second,
 }
 
 test "factors match the published ones" {
@@ -42,39 +42,4 @@ test "a compound unit has the base units' zero, whichever side the offset is on"
   (left, right) = (each(celsius, fahrenheit, hour), each(celsius, fahrenheit, hour))
   expect left.mul(right).zero == Fraction(0) and left.div(right).zero == Fraction(0)
   expect left.pow(each(-2..=2)).zero == Fraction(0)
-}
-
-test "a compound symbol can be read only one way" {
-  speed = meter.div(second)
-  expect "{speed}" == "m/s" and "{speed.div(second)}" == "(m/s)/s"
-  expect "{kilogram.mul(speed)}" == "kg·(m/s)" and "{kilogram.mul(meter.pow(2))}" == "kg·m^2"
-  expect "{joule.div(kilogram.mul(kelvin))}" == "J/(kg·K)" and "{speed.pow(-2)}" == "(m/s)^-2"
-  expect "{meter.pow(2).prefixed(kilo)}" == "k(m^2)" and "{meter.prefixed(kilo).pow(2)}" == "km^2"
-  expect "{Unit.one().div(second)}" == "1/s"
-}
-
-test "a declared symbol stays in one piece, however it's spelled" {
-  expect "{second.pow(-1).named("s⁻¹").prefixed(kilo)}" == "k(s⁻¹)"
-  expect "{meter.pow(3).named("m3").prefixed(kilo)}" == "k(m3)"
-  expect "{joule.div(kilogram.mul(kelvin).named("kg K"))}" == "J/(kg K)"
-  expect "{meter.mul(second).named("m*s").pow(2)}" == "(m*s)^2"
-}
-
-test "a base unit's symbol stays in one piece when a quantity is printed" {
-  speed = Unit.base("speed", "m/s")
-  expect "{Quantity(Fraction(5), speed)}" == "5 m/s"
-  expect "{Quantity(Fraction(5), speed.pow(2))}" == "5 (m/s)^2"
-  expect "{Quantity(Fraction(5), meter.div(speed))}" == "5 m/(m/s)"
-}
-
-test "an empty symbol leaves no operator dangling" {
-  count = Unit.base("count", "")
-  expect "{count.pow(-1)}" == "1^-1" and "{meter.div(count)}" == "m/1"
-}
-
-test "a word needs no parentheses, in any script" {
-  symbol = each("Ω", "µm", "米", "°C", "%", "€", "\"", "tCO₂")
-  unit = meter.named(symbol)
-  expect "{unit.prefixed(kilo).pow(2)}" == "k{symbol}^2"
-  expect "{unit.mul(unit.pow(-1)).div(unit)}" == "{symbol}·{symbol}^-1/{symbol}"
 }

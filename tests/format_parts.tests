@@ -1,3 +1,4 @@
+// Which formats are accepted, and how one rounds an amount and splits it into parts.
 import quantities {
   Format, FormatError, Fraction, Incompatible, Overflow, Parts, Quantity, Reading, Style, Unit,
 }

@@ -1,6 +1,7 @@
+// The text that a format shows: its sign, its numbers and which word each part gets.
 import quantities { Format, Fraction, Notation, Quantity, Reading, Style, Unit }
 import ./fixtures {
-  Positive, celsius, fahrenheit, foot, hour, inch, meter, minute, scoop, second, show, tiny,
+  Positive, celsius, fahrenheit, foot, hour, inch, meter, minute, second, show, tiny,
 }
 
 test "five feet twelve inches is six feet" {
@@ -85,35 +86,6 @@ test "the text agrees with a clock that's wound a tenth of a second at a time" {
       hours += 1
     }
   }
-}
-
-test "a plain number has no symbol" {
-  expect show(Format([Unit.one()]), "7", Unit.one()) == "7"
-  expect show(Format([Unit.one().derive("dozen", Fraction(12)), Unit.one()]), "27", Unit.one())
-    == "2 dozen 3"
-}
-
-test "a symbol that starts with a digit doesn't run into its number" {
-  per_second = Unit.one().div(second)
-  expect show(Format([per_second], Style { gap: "" }), "5", per_second) == "5(1/s)"
-  expect show(Format([scoop]), "3", scoop) == "3 (1/4 cup)"
-}
-
-test "nor does a base unit's, when a quantity is printed without a format" {
-  expect "{Quantity(Fraction(3), Unit.base("time", "1/60 s"))}" == "3 (1/60 s)"
-  expect "{Quantity(Fraction(3), Unit.base("count", each("1", "")))}" == "3"
-}
-
-test "nor does a symbol that starts with a fraction character" {
-  symbol = "{each("¼½¾⅐⅑⅒⅓⅔⅕⅖⅗⅘⅙⅚⅛⅜⅝⅞".char_list())} pint"
-  unit = Unit.base("volume", symbol)
-  expect show(Format([unit]), "3", unit) == "3 ({symbol})"
-  expect "{Quantity(Fraction(3), unit)}" == "3 ({symbol})"
-}
-
-test "a symbol that only looks like those needs no parentheses" {
-  symbol = each("»", "¿", "⅏", "⅟", "pint½")
-  expect show(Format([meter.named(symbol)]), "3", meter) == "3 {symbol}"
 }
 
 test "a reading and a rise are shown differently" {
