@@ -181,7 +181,7 @@ Only these calls can overflow when their answer would fit:
   limit. The zero is applied once to a reading, and never to a quantity.
 - Splitting a text always comes to an end.
 
-The rest of reading text is only tested, partly against a slow model in tests/model.tests. That
+The rest of reading text is only tested, partly against a slow model in tests/parse_model.tests. That
 includes getting the right sign, numbers and units, handing them to the proved sum, and returning the
 rest of a line. So it isn't proved that a format's text reads back, that no piece of a text is
 dropped, or that no text panics.

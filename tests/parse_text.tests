@@ -1,5 +1,7 @@
-// Reading amounts from text.
-import quantities { DivisionByZero, Fraction, Incompatible, Overflow, Reading, TextError, Unit }
+// Reading a whole text as an amount.
+import quantities {
+  DivisionByZero, Fraction, Incompatible, Overflow, Quantity, Reading, TextError, Unit,
+}
 import ./fixtures {
   celsius, cup, fahrenheit, foot, gram, huge, inch, kelvin, known, listing, meter, quantity_of,
   reading_of,
@@ -45,6 +47,13 @@ test "then the longest spelling that no letter follows, without going back" {
   expect vocabulary.parse_quantity("2 m xé") fails TextError.malformed("xé")
   expect listing([meter, foot.named("m2"), inch])
     .parse_quantity("1 m2 in") fails TextError.malformed("in")
+}
+
+test "spellings match character for character" {
+  (listed, other) = each(("mètre", "me\u{300}tre"), ("me\u{300}tre", "mètre"))
+  vocabulary = listing([meter.named(listed)])
+  expect vocabulary.parse_quantity("2 {listed}") == Quantity(Fraction(2), meter)
+  expect vocabulary.parse_quantity("2 {other}") fails TextError.unknown_unit(other)
 }
 
 test "an unknown unit is quoted" {
@@ -134,86 +143,6 @@ test "a reading overflows only if it's over the limit once its zero is applied" 
   expect steep.parse_reading("{huge} u") == Reading(huge, kelvin)
   expect steep.parse_quantity("{huge} u") fails Overflow {}
   expect steep.parse_reading("-{huge} u") fails Overflow {}
-}
-
-test "the start of a line is read, and the rest is given back" {
-  for (line, quantity, rest) in [
-    ("1½ cups plain flour", quantity_of("3/2", cup), "plain flour"),
-    ("1 cup, sifted", quantity_of("1", cup), ", sifted"),
-    ("1 cup + 2 tbsp + a pinch", quantity_of("9/8", cup), "+ a pinch"),
-    (" 9 fl  oz\u{a0} whole\u{a0} milk \n", quantity_of("9/8", cup), "whole\u{a0} milk \n"),
-    ("5 ft 11 in ", quantity_of("71", inch), ""),
-    ("2 large eggs", quantity_of("2", Unit.one()), "large eggs"),
-    ("2, beaten", quantity_of("2", Unit.one()), ", beaten"),
-    ("2 to 3 cups", quantity_of("2", Unit.one()), "to 3 cups"),
-    ("-2", quantity_of("-2", Unit.one()), ""),
-  ] {
-    expect known.parse_leading_quantity(line) == (quantity, rest)
-  }
-
-  expect known.parse_leading_reading("21.5 °C probe 4") == (reading_of("294.65", kelvin), "probe 4")
-  expect known.parse_leading_reading("1 °C 1 °F probe") fails TextError.different_zeros
-}
-
-test "an amount ends at a space, a comma or the line's end" {
-  expect known.parse_leading_quantity("2-3 cups") fails TextError.malformed("2-3")
-  expect known.parse_leading_quantity("5 m/s wind") fails TextError.malformed("/s")
-  expect known.parse_leading_quantity("1 cup+ sugar") fails TextError.malformed("sugar")
-  expect known.parse_leading_quantity("2large eggs") fails TextError.unknown_unit("large")
-  expect known.parse_leading_quantity("flour, 1 cup") fails TextError.malformed("flour,")
-}
-
-test "a number that comes next has to begin another part" {
-  expect known.parse_leading_quantity("1,500 g flour") fails TextError.malformed("1,500")
-  expect known.parse_leading_quantity(
-    each("2 3 cups", "2 + 3 cups", "2 -3 cups")
-  ) fails TextError.malformed("2")
-  expect known.parse_leading_quantity(
-    each("5 ft 11 tall", "5 ft, ½ tall", "5 ft + .5 tall")
-  ) fails TextError.unknown_unit("tall")
-  expect known.parse_leading_quantity("5 ft -3 in") fails TextError.malformed("-3")
-  expect known.parse_leading_quantity("1 cup, 120 g") fails Incompatible { .. }
-  expect known.parse_leading_reading("21.5 °C 4") fails TextError.malformed("4")
-}
-
-test "a dash or a slash doesn't cut an amount short" {
-  for (line, piece) in [
-    ("5' - 11\" tall", "-"),
-    ("5' –11\" tall", "–11\""),
-    ("5 ft + - 3 in", "-"),
-    ("2 - 3 cups", "2"),
-    ("1 / 2 cup", "1"),
-  ] {
-    expect known.parse_leading_quantity(line) fails TextError.malformed(piece)
-  }
-
-  expect known.parse_leading_reading("20 °C — 25 °C") fails TextError.malformed("—")
-  expect known.parse_leading_quantity("1 ¹\u{2044}₂ cups") fails TextError.unknown_unit(
-    "¹\u{2044}₂"
-  )
-  expect known.parse_leading_quantity("2 – 3 cups") fails TextError.unknown_unit("–")
-}
-
-test "a dash before a word ends an amount, as does a slash or a superscript after a unit" {
-  for (line, quantity, rest) in [
-    ("1 cup - sifted", quantity_of("1", cup), "- sifted"),
-    ("250 g / 9 oz butter", quantity_of("250", gram), "/ 9 oz butter"),
-    ("5 g ¹³C", quantity_of("5", gram), "¹³C"),
-    ("5 ft + 3 in tall", quantity_of("63", inch), "tall"),
-    ("5 m / s", quantity_of("5", meter), "/ s"),
-    ("9.81 m s⁻²", quantity_of("9.81", meter), "s⁻²"),
-  ] {
-    expect known.parse_leading_quantity(line) == (quantity, rest)
-  }
-
-  expect known.parse_leading_reading("21.5 °C - probe 4")
-    == (reading_of("294.65", kelvin), "- probe 4")
-}
-
-test "a listed spelling may have a slash or a superscript" {
-  unit = meter.named(each("m / s", "m s⁻²", "/ s", "¹³C"))
-  expect listing([foot.named("m"), unit]).parse_leading_quantity("5 {unit} at noon")
-    == (quantity_of("5", unit), "at noon")
 }
 
 test "long text is refused without a long wait" {
