@@ -1,3 +1,4 @@
+// Arithmetic on quantities, and converting them.
 import quantities { DivisionByZero, Fraction, Incompatible, Overflow, Quantity, Unit }
 import ./fixtures {
   Positive, celsius, fahrenheit, foot, hour, huge, inch, joule, kelvin, kilogram, meter, mile,

@@ -1,9 +1,9 @@
 // What each failure holds and says. The claims only cover when it happens.
 import quantities {
   DivisionByZero, FactorNotPositive, Format, FormatError, Fraction, Incompatible, NotANumber,
-  Overflow, Quantity, Reading, TextError, VocabularyError,
+  Overflow, Quantity, Reading, Style, TextError, VocabularyError,
 }
-import ./fixtures { kelvin, meter }
+import ./fixtures { feet, inches, kelvin, meter }
 
 test "Incompatible names both dimensions, in the same order for every call" {
   (left, right) = (kelvin.dimension, meter.dimension)
@@ -23,6 +23,13 @@ test "Incompatible names both dimensions, in the same order for every call" {
   expect format.text(rise) fails Incompatible { left, right }
   expect format.reading_parts(room) fails Incompatible { left, right }
   expect format.reading_text(room) fails Incompatible { left, right }
+}
+
+test "a format's failures name the symbol" {
+  expect Format([inches, feet]) fails FormatError.not_descending("foot")
+  expect Format([feet, inches], Style { step: Fraction(5) }) fails FormatError.not_whole_steps(
+    "foot"
+  )
 }
 
 test "each failure says what went wrong" {

@@ -1,7 +1,8 @@
 // The text that a format shows: its sign, its numbers and which word each part gets.
 import quantities { Format, Fraction, Notation, Quantity, Reading, Style, Unit }
 import ./fixtures {
-  Positive, celsius, fahrenheit, foot, hour, inch, meter, minute, second, show, tiny,
+  Positive, celsius, cups, degrees, fahrenheit, feet, foot, grams, hour, inch, inches, kelvin,
+  long_kilo, meter, minute, reading_of, second, show, tablespoon, tiny,
 }
 
 test "five feet twelve inches is six feet" {
@@ -130,4 +131,63 @@ test "the text says exactly what the parts do" (
 test "the longest decimal is written in full" {
   text = Format([Unit.one()], Style { step: tiny }).text(Quantity(tiny, Unit.one()))
   expect text.size == 4097 and Fraction.parse(text) == tiny
+}
+
+test "a number that's more than 0 and at most 1 gets the symbol, and any other the plural" {
+  quarters = Format([cups], Style { step: Fraction(1, 4), notation: :fraction })
+  expect ["3", "1", "1/2", "5/4", "0", "-1", "-3"].map(amount => show(quarters, amount, cups))
+    == ["3 cups", "1 cup", "1/2 cup", "1 1/4 cups", "0 cups", "-1 cup", "-3 cups"]
+}
+
+test "the word goes by the number that's shown, and not by the amount before rounding" {
+  tenths = Format([cups], Style { step: Fraction(1, 10) })
+  expect ["0.04", "0.5", "1.04", "1.05"].map(amount => show(tenths, amount, cups))
+    == ["0.0 cups", "0.5 cup", "1.0 cup", "1.1 cups"]
+
+  finest = Format([cups], Style { step: tiny })
+  expect finest.text(Quantity(Fraction(1).add(tiny), cups)).ends_with("5 cups")
+  expect finest.text(Quantity(tiny, cups)).ends_with("5 cup")
+}
+
+test "each part has its own word" {
+  expect ["71", "13", "23.6"].map(amount => show(Format([feet, inches]), amount, inches))
+    == ["5 feet 11 inches", "1 foot 1 inch", "2 feet"]
+
+  with_zeros = Format([feet, inches], Style { show_zeros: true })
+  expect show(with_zeros, "24", inches) == "2 feet 0 inches"
+  expect show(with_zeros, "1", inches) == "0 feet 1 inch"
+  expect show(Format([cups, tablespoon]), "35", tablespoon) == "2 cups 3 tbsp"
+}
+
+test "a reading is worded as a quantity is" {
+  format = Format([degrees])
+  expect ["293.15", "274.15", "273.15"].map(
+    amount => format.reading_text(reading_of(amount, kelvin))
+  ) == ["20 degrees", "1 degree", "0 degrees"]
+  expect show(format, "1", kelvin) == "1 degree"
+}
+
+test "of the units that are made from another, only a prefixed one is shown with a plural" {
+  kilograms = Format([grams.prefixed(long_kilo)])
+  expect show(kilograms, "2000", grams) == "2 kilograms"
+  expect show(kilograms, "1000", grams) == "1 kilogram"
+  expect show(Format([cups.named("c")]), "4", cups) == "4 c"
+  expect show(Format([cups.derive("pint", Fraction(2))]), "4", cups) == "2 pint"
+  expect show(Format([feet.pow(2)]), "3", feet.pow(2)) == "3 foot^2"
+}
+
+test "a display differs from one without plurals only in its words" (
+  top: i8,
+  bottom: Positive,
+  per_inch: Positive,
+  notation: Notation,
+  rounding: Round,
+  show_zeros: Bool,
+) {
+  style = Style { step: Fraction(1, per_inch), notation, rounding, show_zeros }
+  (worded, plain) =
+    (Format([feet, inches], style), Format([feet.named("foot"), inches.named("inch")], style))
+  length = Quantity(Fraction(top, bottom), feet)
+  expect worded.parts(length) == plain.parts(length)
+  expect worded.text(length).replace("feet", "foot").replace("inches", "inch") == plain.text(length)
 }

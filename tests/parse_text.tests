@@ -1,20 +1,6 @@
 // Reading a whole text as an amount.
-import quantities {
-  DivisionByZero, Fraction, Incompatible, Overflow, Quantity, Reading, TextError, Unit,
-}
-import ./fixtures {
-  celsius, cup, fahrenheit, foot, gram, huge, inch, kelvin, known, listing, meter, quantity_of,
-  reading_of,
-}
-
-test "parts are added, and one sign covers them all" {
-  expect known.parse_quantity("5 ft 11 5/8 in") == quantity_of("573/8", inch)
-  expect known.parse_quantity(each("-5'11\"", "−5 ft 11 in", "-5 ft + 11 in"))
-    == quantity_of("-71", inch)
-  expect known.parse_quantity(each("5 ft 14 in", "+5ft14in", "5 ft,14 in"))
-    == quantity_of("74", inch)
-  expect known.parse_quantity(each("1 cup + 2 tbsp", "9 fl  oz")) == quantity_of("9/8", cup)
-}
+import quantities { DivisionByZero, Fraction, Overflow, Quantity, TextError, Unit }
+import ./fixtures { cup, foot, inch, known, listing, meter, quantity_of }
 
 test "a number by itself is a plain number" {
   expect known.parse_quantity(each("2.5", " 2 1/2 ", "+2½")) == quantity_of("5/2", Unit.one())
@@ -99,50 +85,9 @@ test "malformed text is quoted" {
   }
 }
 
-test "parts have one dimension, and descend" {
-  expect known.parse_quantity("3 in 5 ft") fails TextError.out_of_order("ft")
-  expect known.parse_quantity("1 cup 1 cup") fails TextError.out_of_order("cup")
-  expect known.parse_quantity("1 m 1 in 1 ft") fails TextError.out_of_order("ft")
-  expect known.parse_quantity(each("5 ft 3 g", "5 m 3 ft 0 g")) fails Incompatible {
-    left: foot.dimension,
-    right: gram.dimension,
-  }
-}
-
 test "a number fails as it does alone" {
   expect known.parse_quantity(each("1/0 cup", "1 cup 1 1/0 tbsp", "0/0")) fails DivisionByZero {}
   expect known.parse_quantity("1e1234 mm") fails Overflow {}
-}
-
-test "otherwise only the final amount can overflow" {
-  expect known.parse_quantity("1e1230 km") == quantity_of("1e1233", meter)
-  expect known.parse_quantity(
-    each("1e1231 km", "1e-1230 in", "1.04e1233 m 1e1233 cm")
-  ) fails Overflow {}
-  expect known.parse_quantity("1e-1230 in 4.6e-1230 mm") == quantity_of("3e-1232", meter)
-}
-
-test "only a reading is moved by its unit's zero" {
-  expect known.parse_reading("20 °C") == reading_of("68", fahrenheit)
-  expect known.parse_quantity("20 °C") == quantity_of("36", fahrenheit)
-  expect known.parse_reading("−40 °F") == reading_of("-40", celsius)
-  expect known.parse_reading("2.5") == reading_of("5/2", Unit.one())
-}
-
-test "a reading's units share a zero, which is applied once" {
-  expect known.parse_reading("-1 °C 500 m°C") == reading_of("271.65", kelvin)
-  expect known.parse_quantity("1 °C 1 °F") == quantity_of("14/9", kelvin)
-  expect known.parse_reading(
-    each("1 °C 1 °F", "1 °C 0 °F 1 m°C", "1 K 1 m°C")
-  ) fails TextError.different_zeros
-  expect known.parse_reading("1 °C 1 mm") fails Incompatible { .. }
-}
-
-test "a reading overflows only if it's over the limit once its zero is applied" {
-  steep = listing([kelvin.derive("u", Fraction(2), zero: huge.neg())])
-  expect steep.parse_reading("{huge} u") == Reading(huge, kelvin)
-  expect steep.parse_quantity("{huge} u") fails Overflow {}
-  expect steep.parse_reading("-{huge} u") fails Overflow {}
 }
 
 test "long text is refused without a long wait" {

@@ -1,3 +1,4 @@
+// Readings, their differences and their means.
 import quantities { Fraction, Incompatible, Overflow, Quantity, Reading, Unit }
 import ./fixtures { Positive, celsius, fahrenheit, hour, huge, kelvin, meter, milli, reading_of }
 

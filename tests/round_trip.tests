@@ -1,15 +1,30 @@
 // What a format shows has to read back as exactly the rounded amount, whatever its symbols and
 // plurals are and whatever else the vocabulary lists.
-import quantities { Format, Fraction, Notation, Overflow, Quantity, Reading, Style, Unit }
+import quantities {
+  Entry, Format, Fraction, Notation, Overflow, Quantity, Reading, Style, Unit, Vocabulary,
+}
 import random
 import ./fixtures {
-  Positive, celsius, centi, cup, foot, half_pint, inch, known, listing, meter, tiny,
+  Positive, celsius, centi, cup, cups, foot, half_pint, inch, known, listing, long_kilo, meter,
+  quantity_of, scoops, show, tablespoon, tiny,
 }
 
 test "a symbol in parentheses reads back" {
-  cups = Quantity(Fraction(3), cup)
-  expect Format([half_pint]).text(cups) == "3 (½ pint)"
-  expect known.parse_quantity(Format([half_pint]).text(cups)) == cups
+  milk = Quantity(Fraction(3), cup)
+  expect Format([half_pint]).text(milk) == "3 (½ pint)"
+  expect known.parse_quantity(Format([half_pint]).text(milk)) == milk
+}
+
+test "a plural that a format shows reads back" {
+  vocabulary = Vocabulary([
+    Entry { unit: cups, prefixes: [long_kilo] },
+    Entry { unit: scoops, prefixes: [long_kilo] },
+    Entry { unit: tablespoon },
+  ])
+  format = Format([cups.prefixed(long_kilo), scoops.prefixed(long_kilo), cups, scoops, tablespoon])
+  text = "2 kilocups 2 kilo(1/4 cups) 3 cups 3 (1/4 cups) 2 tbsp"
+  expect show(format, "2503 7/8", cups) == text
+  expect vocabulary.parse_quantity(text) == quantity_of("2503 7/8", cups)
 }
 
 // These could run into a number, a separator or another symbol.

@@ -1,7 +1,10 @@
 // How units are declared.
-import quantities { FactorNotPositive, Fraction, Incompatible, Overflow, Prefix, Unit }
+import quantities {
+  FactorNotPositive, Fraction, Incompatible, Overflow, Prefix, Quantity, Reading, Unit,
+}
 import ./fixtures {
-  celsius, fahrenheit, foot, hour, inch, joule, kelvin, kilo, meter, mile, milli, second,
+  celsius, cups, degrees, fahrenheit, feet, foot, hour, inch, joule, kelvin, kilo, meter, mile,
+  milli, second, tablespoon,
 }
 
 test "factors match the published ones" {
@@ -42,4 +45,31 @@ test "a compound unit has the base units' zero, whichever side the offset is on"
   (left, right) = (each(celsius, fahrenheit, hour), each(celsius, fahrenheit, hour))
   expect left.mul(right).zero == Fraction(0) and left.div(right).zero == Fraction(0)
   expect left.pow(each(-2..=2)).zero == Fraction(0)
+}
+
+test "a plural replaces any earlier one, and leaves the rest of the unit alone" {
+  unit = each(tablespoon, feet, degrees)
+  given = unit.with_plural("several").with_plural("many")
+  expect given.plural == "many" and given == unit.with_plural("many") and given != unit
+  expect (given.symbol, given.dimension, given.factor, given.zero)
+    == (unit.symbol, unit.dimension, unit.factor, unit.zero)
+}
+
+test "no other new unit has a plural" {
+  for unit in [
+    kelvin,
+    Unit.one(),
+    cups.derive("cup", Fraction(1)),
+    cups.named("cup"),
+    cups.mul(feet),
+    cups.div(feet),
+    feet.pow(1),
+  ] {
+    expect unit.plural is none
+  }
+}
+
+test "a plural changes no conversion" {
+  expect Quantity(Fraction(3), cups).amount_in(tablespoon) == Fraction(48)
+  expect Reading(Fraction(20), degrees).amount_in(kelvin) == Fraction.parse("293.15")
 }

@@ -1,10 +1,11 @@
 // How a vocabulary is made, and what it finds.
 import quantities {
-  Entry, FactorNotPositive, Fraction, Overflow, Prefix, Vocabulary, VocabularyError,
+  Entry, FactorNotPositive, Fraction, Overflow, Prefix, Quantity, TextError, Vocabulary,
+  VocabularyError,
 }
 import ./fixtures {
-  celsius, cup, foot, huge, inch, kelvin, kilo, known, listing, liter, meter, milli, minute, scoop,
-  second,
+  celsius, cup, cups, feet, foot, grams, huge, inch, inches, kelvin, kilo, known, listing, liter,
+  long_kilo, meter, milli, minute, scoop, second,
 }
 
 test "a unit is looked up by its symbol, another spelling or a prefixed symbol" {
@@ -72,4 +73,41 @@ test "a prefixed unit is checked like any other" {
     Entry { unit: meter, prefixes: [Prefix { ..kilo, factor: Fraction(0) }] },
   ]) fails FactorNotPositive { symbol: "km", .. }
   expect Vocabulary([Entry { unit: meter.derive("x", huge), prefixes: [kilo] }]) fails Overflow {}
+}
+
+test "a vocabulary knows its units' plurals, and their prefixed units'" {
+  vocabulary = Vocabulary([
+    Entry { unit: feet, spellings: ["feet"] },
+    Entry { unit: inches },
+    Entry { unit: grams, prefixes: [long_kilo] },
+  ])
+  expect vocabulary.find("inches") == inches
+    and vocabulary.find("kilograms") == grams.prefixed(long_kilo)
+  expect vocabulary.parse_quantity("2 kilograms 5 grams") == Quantity(Fraction(2005), grams)
+
+  // The word needn't agree with its number, and a failure names the symbol.
+  expect vocabulary.parse_quantity("5 foot 1 inches") == Quantity(Fraction(61), inches)
+  expect vocabulary.parse_quantity("2 inches 5 feet") fails TextError.out_of_order("foot")
+}
+
+test "a vocabulary never guesses a plural" {
+  expect listing([cups.named("cup")]).parse_quantity("3 cups") fails TextError.unknown_unit("cups")
+}
+
+test "a vocabulary refuses a plural that stands for another unit too" {
+  expect listing([cups, feet.with_plural("cups")]) fails VocabularyError.ambiguous("cups")
+  expect Vocabulary([
+    Entry { unit: meter.with_plural("ms") },
+    Entry { unit: second, prefixes: [milli] },
+  ]) fails VocabularyError.ambiguous("ms")
+  expect Vocabulary([
+    Entry { unit: feet.named("kilograms") },
+    Entry { unit: grams, prefixes: [long_kilo] },
+  ]) fails VocabularyError.ambiguous("kilograms")
+  expect listing([feet.with_plural("foot"), cups, cups.named("c").with_plural("cups")]) succeeds
+}
+
+test "a vocabulary refuses a plural that could be misread" {
+  plural = each("", "1", " cups", "cups ", "cups 2")
+  expect listing([cups.with_plural(plural)]) fails VocabularyError.bad_spelling(plural)
 }
