@@ -208,6 +208,11 @@ test "a float is taken as the decimal that it prints as, whatever its size" {
   expect Fraction.from_float(20) == Fraction(20)
 }
 
+test "so is any other number, and zero has no sign" {
+  expect "{Fraction.from_float(u64.max_value())}" == "18446744073709551615"
+  expect Fraction.from_float(-0.0) == Fraction(0)
+}
+
 // A float of either size can tell all of these decimals apart.
 type SixDigits = Int where -999_999 <= it <= 999_999
 type Exponent = Int where -37 <= it <= 32

@@ -68,6 +68,20 @@ pub const known = Vocabulary([
   Entry { unit: half_pint },
 ])
 
+// This has pounds, and no prefixes. Its cup is a base unit.
+pub const household = listing([
+  meter,
+  gram,
+  kelvin,
+  cups.named("cup"),
+  inch,
+  foot,
+  pound,
+  tablespoon,
+  celsius,
+  fahrenheit,
+])
+
 pub fn listing(units: [Unit]) -> Vocabulary { Vocabulary(units.map(unit => Entry { unit })) }
 
 pub fn quantity_of(amount: Str, unit: Unit) -> Quantity { Quantity(Fraction.parse(amount), unit) }

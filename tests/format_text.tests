@@ -1,8 +1,8 @@
 // The text that a format shows: its sign, its numbers and which word each part gets.
 import quantities { Format, Fraction, Notation, Quantity, Reading, Style, Unit }
 import ./fixtures {
-  Positive, celsius, cups, degrees, fahrenheit, feet, foot, grams, hour, inch, inches, kelvin,
-  long_kilo, meter, minute, reading_of, second, show, tablespoon, tiny,
+  Positive, celsius, cups, degrees, fahrenheit, feet, foot, grams, hour, household, inch, inches,
+  kelvin, long_kilo, meter, minute, reading_of, second, show, tablespoon, tiny,
 }
 
 test "five feet twelve inches is six feet" {
@@ -96,6 +96,15 @@ test "a reading and a rise are shown differently" {
   expect format.reading_text(Reading(Fraction(-18), celsius)) == "-0.4 °F"
 }
 
+test "a reading below absolute zero is accepted, and shown" {
+  hundredths = Format([kelvin], Style { step: Fraction(1, 100) })
+  expect hundredths.reading_text(household.parse_reading("-300 °C")) == "-26.85 K"
+}
+
+test "a power of a unit shows a reading from the base unit's zero" {
+  expect Format([celsius.pow(1)]).reading_text(reading_of("20", celsius)) == "293 °C^1"
+}
+
 test "a sensor's 32-bit float is rounded from the decimal that it prints as" {
   sensed = Reading(Fraction.from_float(F32(21.55)), celsius)
   expect Format([celsius], Style { step: Fraction(1, 10) }).reading_text(sensed) == "21.6 °C"
@@ -157,6 +166,12 @@ test "each part has its own word" {
   expect show(with_zeros, "24", inches) == "2 feet 0 inches"
   expect show(with_zeros, "1", inches) == "0 feet 1 inch"
   expect show(Format([cups, tablespoon]), "35", tablespoon) == "2 cups 3 tbsp"
+}
+
+test "a plain number can have a plural" {
+  items = Unit.one().with_plural("items")
+  expect ["3", "1", "0"].map(amount => show(Format([items]), amount, items))
+    == ["3 items", "1", "0 items"]
 }
 
 test "a reading is worded as a quantity is" {

@@ -93,3 +93,15 @@ test "an overflow doesn't hide a reading of another dimension" {
     length,
   ]) fails Incompatible { .. }
 }
+
+// Moves a tenth of the way to the next of the readings 20.0 to 20.6 °C, after `count` of them.
+fn smooth(smoothed: Reading, count: Int) -> Reading {
+  next = Reading(Fraction(200 + count % 7, 10), celsius)
+  smoothed.add(next.sub(smoothed).scale(Fraction(1, 10)))
+}
+
+test "repeated smoothing overflows at the 1,231st reading" {
+  var smoothed = reading_of("20", celsius)
+  for count in 0..1230 { smoothed = smooth(smoothed, count) }
+  expect smooth(smoothed, 1230) fails Overflow {}
+}

@@ -1,7 +1,8 @@
 // Reading the start of a line, and where its amount may end.
 import quantities { Fraction, Incompatible, Quantity, TextError, Unit }
 import ./fixtures {
-  cup, foot, gram, hindi_gram, inch, kelvin, known, listing, meter, quantity_of, reading_of,
+  cup, cups, foot, gram, hindi_gram, household, inch, kelvin, known, listing, meter, quantity_of,
+  reading_of,
 }
 
 test "the start of a line is read, and the rest is given back" {
@@ -76,6 +77,13 @@ test "a dash before a word ends an amount, as does a slash or a superscript afte
 
   expect known.parse_leading_reading("21.5 °C - probe 4")
     == (reading_of("294.65", kelvin), "- probe 4")
+}
+
+test "a raised fraction after a unit ends an amount, and so does a word between parts" {
+  expect household.parse_leading_quantity("5 ft ¹\u{2044}₂ in")
+    == (quantity_of("5", foot), "¹\u{2044}₂ in")
+  expect household.parse_leading_quantity("1 cup plus 2 tbsp")
+    == (quantity_of("1", cups), "plus 2 tbsp")
 }
 
 test "a listed spelling may have a slash or a superscript" {

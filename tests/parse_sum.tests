@@ -1,11 +1,12 @@
 // Which parts of a text may be added, and what they add up to. An amount that's given in two
 // systems, as in "8 oz, 225 g", mustn't be added to itself.
 import quantities {
-  Entry, Fraction, Incompatible, Overflow, Quantity, Reading, TextError, Unit, Vocabulary,
+  DivisionByZero, Entry, Fraction, Incompatible, Overflow, Quantity, Reading, TextError, Unit,
+  Vocabulary,
 }
 import ./fixtures {
-  Positive, celsius, centi, cup, fahrenheit, foot, gram, huge, inch, kelvin, kilo, known, listing,
-  meter, ounce, pound, quantity_of, reading_of, tiny,
+  Positive, celsius, centi, cup, fahrenheit, foot, gram, household, huge, inch, kelvin, kilo, known,
+  listing, meter, ounce, pound, quantity_of, reading_of, tiny,
 }
 
 test "parts are added, and one sign covers them all" {
@@ -58,6 +59,21 @@ test "a reading overflows only if it's over the limit once its zero is applied" 
   expect steep.parse_reading("-{huge} u") fails Overflow {}
 }
 
+test "the first fault from the left is reported, and a part's dimension before its order" {
+  expect household.parse_quantity("3 in 5 ft 1/0 in") fails TextError.out_of_order("ft")
+  expect household.parse_quantity("1/0 in 5 ft") fails DivisionByZero {}
+  expect household.parse_quantity("1 in 1 lb") fails Incompatible {
+    left: inch.dimension,
+    right: pound.dimension,
+  }
+}
+
+test "a reading's zeros are checked after its parts' order, and before its size" {
+  expect household.parse_reading("1 °C 1 °F 1 K") fails TextError.out_of_order("K")
+  expect household.parse_reading("1e1233 °C 1 °F") fails TextError.different_zeros
+  expect household.parse_quantity("1e1233 °C 1 °F") fails Overflow {}
+}
+
 const both = Vocabulary([
   Entry { unit: meter, prefixes: [centi] },
   Entry { unit: gram, prefixes: [kilo] },
@@ -95,6 +111,10 @@ test "a smaller part is added, and so is one whose unit divides the one before i
   ] {
     expect both.parse_quantity(text) == quantity_of(amount, unit)
   }
+}
+
+test "half of a unit is added to a part that's less than one of it, in any system" {
+  expect household.parse_quantity("½ lb 225 g") == quantity_of("451.796185", gram)
 }
 
 test "the check doesn't overflow where the units' ratio would" {

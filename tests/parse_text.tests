@@ -1,6 +1,6 @@
 // Reading a whole text as an amount.
 import quantities { DivisionByZero, Fraction, Overflow, Quantity, TextError, Unit }
-import ./fixtures { cup, foot, inch, known, listing, meter, quantity_of }
+import ./fixtures { cup, foot, household, inch, known, listing, meter, quantity_of }
 
 test "a number by itself is a plain number" {
   expect known.parse_quantity(each("2.5", " 2 1/2 ", "+2½")) == quantity_of("5/2", Unit.one())
@@ -11,6 +11,11 @@ test "any run of white space is one space" {
   space = each(" ", "\t", "\u{a0}", "\u{202f}\r\n ")
   expect known.parse_quantity(" 1 1/2 cup , 1 ½ fl oz ".replace(" ", space))
     == quantity_of("27/16", cup)
+}
+
+test "a mixed number's fraction needn't be less than 1" {
+  expect Fraction.parse("1 3/2") == Fraction(5, 2)
+  expect household.parse_quantity("-5 ft 1 3/2 in") == quantity_of("-125/2", inch)
 }
 
 test "the longest number is taken" {
