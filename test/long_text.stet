@@ -1,12 +1,14 @@
-// Long text has to be refused within a second. A test can't tell, since its clock is simulated.
-import quantities { Entry, Fraction, Unit, Vocabulary }
+// Long text has to be refused within a second, and for the right reason. A test can't time it,
+// since its clock is simulated.
+import quantities { Entry, Fraction, Overflow, TextError, Unit, Vocabulary }
 
 const meter = Unit.base("length", "m")
 const vocabulary = Vocabulary([Entry { unit: meter.derive("ft", Fraction.parse("0.3048")) }])
 
 type Call = quantity | reading | leading_quantity | leading_reading
 
-fn is_refused(call: Call, text: Str) -> Bool {
+// Returns what the call's failure says, or none if it accepts the text.
+fn refusal(call: Call, text: Str) -> Text? {
   {
     match call {
       :quantity => _ = vocabulary.parse_quantity(text)
@@ -14,26 +16,26 @@ fn is_refused(call: Call, text: Str) -> Bool {
       :leading_quantity => _ = vocabulary.parse_leading_quantity(text)
       :leading_reading => _ = vocabulary.parse_leading_reading(text)
     }
-  } catch _ {
-    return true
+  } catch e {
+    return "{e}"
   }
 
-  false
+  none
 }
 
 fn main() -> u8 {
-  for text in [
-    " ".repeat(1_000_000),
-    "9".repeat(1_000_000),
-    "1 ft ".repeat(200_000),
-    "1 ft{" -".repeat(500_000)} 1 ft",
+  for (text, reason) in [
+    (" ".repeat(1_000_000), "{TextError.malformed("")}"),
+    ("9".repeat(1_000_000), "{Overflow {}}"),
+    ("1 ft ".repeat(200_000), "{TextError.out_of_order("ft")}"),
+    ("1 ft{" -".repeat(500_000)} 1 ft", "{TextError.malformed("-")}"),
   ] {
     for call in Call.all {
       start = Clock.monotonic()
-      if not is_refused(call, text) or Clock.monotonic() - start >= 1s {
-        Console.print(
-          "\"{text.first_bytes(10)}…\" wasn't refused within a second, as a {call.name}"
-        )
+      found = refusal(call, text) else "it was accepted"
+      elapsed = Clock.monotonic() - start
+      if found != reason or elapsed >= 1s {
+        Console.print("\"{text.first_bytes(10)}…\" as a {call.name}, after {elapsed}: {found}")
         return 1
       }
     }

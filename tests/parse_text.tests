@@ -94,9 +94,3 @@ test "a number fails as it does alone" {
   expect known.parse_quantity(each("1/0 cup", "1 cup 1 1/0 tbsp", "0/0")) fails DivisionByZero {}
   expect known.parse_quantity("1e1234 mm") fails Overflow {}
 }
-
-test "long text is refused without a long wait" {
-  expect known.parse_quantity(" ".repeat(1_000_000)) fails TextError.malformed("")
-  expect known.parse_quantity("9".repeat(1_000_000)) fails Overflow {}
-  expect known.parse_quantity("1 ft ".repeat(200_000)) fails TextError.out_of_order("ft")
-}
