@@ -4,12 +4,12 @@ pub module
 
 must only panic explicitly
 
-import ./core/amount
 import ./core/dimension
 import ./core/format
 import ./core/fraction
 import ./core/quantity
 import ./core/reading
+import ./core/text_error
 import ./core/unit
 import ./core/vocabulary
 
@@ -37,7 +37,7 @@ pub type Incompatible = dimension.Incompatible
 pub type FactorNotPositive = unit.FactorNotPositive
 pub type FormatError = format.FormatError
 pub type VocabularyError = vocabulary.VocabularyError
-pub type TextError = amount.TextError
+pub type TextError = text_error.TextError
 
 // Only claims use this.
 pub type Ratio = fraction.Ratio

@@ -2,7 +2,6 @@
 part vocabulary_text
 
 import unicode
-import ./amount { Amount, Part, TextError }
 import ./dimension { Incompatible }
 import ./fraction {
   DivisionByZero, Fraction, NotANumber, Overflow, split_leading_sign, split_numeral,
@@ -11,7 +10,9 @@ import ./quantity { Quantity }
 import ./reading { Reading }
 import ./spaces { next_squeezed, skip_spaces, squeezed }
 import ./symbols { is_letter_or_mark, starts_like_number }
+import ./text_error { TextError }
 import ./unit { FactorNotPositive, Prefix, Unit }
+import ./written_sum { Term, WrittenSum }
 
 // The unit is known by its symbol, any plural and `spellings`. Each prefixed unit is known by its
 // symbol and any plural.

@@ -4,28 +4,28 @@ part of vocabulary
 // Reads text such as "5 ft 11 5/8 in", "1 cup + 2 tbsp" or "2.5", exactly.
 pub fn Vocabulary.parse_quantity(self, text: Str) -> Quantity
     fails TextError | Incompatible | DivisionByZero | Overflow {
-  @split_amount(text, is_end_of_text).0.quantity()
+  @split_sum(text, is_end_of_text).0.quantity()
 }
 
 // The same for a reading, such as "21.5 °C", whose units have to share a zero.
 pub fn Vocabulary.parse_reading(self, text: Str) -> Reading
     fails TextError | Incompatible | DivisionByZero | Overflow {
-  @split_amount(text, is_end_of_text).0.reading()
+  @split_sum(text, is_end_of_text).0.reading()
 }
 
 // Reads the start of a line such as "1½ cups plain flour". It also returns the rest of the line,
 // without its leading spaces.
 pub fn Vocabulary.parse_leading_quantity(self, line: Str) -> (Quantity, Str)
     fails TextError | Incompatible | DivisionByZero | Overflow {
-  (amount, rest) = @split_amount(line, is_end_in_line)
-  (amount.quantity(), skip_spaces(rest))
+  (sum, rest) = @split_sum(line, is_end_in_line)
+  (sum.quantity(), skip_spaces(rest))
 }
 
 // The same for a reading, as in "21.5 °C probe 4".
 pub fn Vocabulary.parse_leading_reading(self, line: Str) -> (Reading, Str)
     fails TextError | Incompatible | DivisionByZero | Overflow {
-  (amount, rest) = @split_amount(line, is_end_in_line)
-  (amount.reading(), skip_spaces(rest))
+  (sum, rest) = @split_sum(line, is_end_in_line)
+  (sum.reading(), skip_spaces(rest))
 }
 
 fn is_end_of_text(rest: Str) -> Bool { skip_spaces(rest).is_empty() }
@@ -48,16 +48,16 @@ fn could_continue_number(rest: Str) -> Bool {
   )
 }
 
-// Reads parts until `is_end` accepts what follows them, and returns that too.
-fn Vocabulary.split_amount(self, text: Str, is_end: fn(Str) -> Bool) -> (Amount, Str)
+// Reads terms until `is_end` accepts what follows them, and returns that too.
+fn Vocabulary.split_sum(self, text: Str, is_end: fn(Str) -> Bool) -> (WrittenSum, Str)
     fails TextError | Incompatible | DivisionByZero | Overflow {
-  claim if succeeds { result.0.parts.size > 0 }
+  claim if succeeds { result.0.terms.size > 0 }
   claim terminates
 
-  // The next part starts at `next`, and the sign or separator before it at `lead`.
+  // The next term starts at `next`, and the sign or separator before it at `lead`.
   var lead = skip_spaces(text)
   (is_negative, unsigned) = split_leading_sign(lead)
-  var next = unsigned, amount = Amount(is_negative)
+  var next = unsigned, sum = WrittenSum(is_negative)
   loop {
     decreases next.size
 
@@ -67,16 +67,15 @@ fn Vocabulary.split_amount(self, text: Str, is_end: fn(Str) -> Bool) -> (Amount,
 
     number = Fraction.parse(squeezed(numeral)) catch NotANumber(_) { panic("it's a numeral") }
     (unit, rest) = @split_unit(skip_spaces(after_numeral)) else {
-      is_alone = amount.parts.is_empty()
-        and is_end(after_numeral)
-        and not could_continue_number(after_numeral)
+      is_alone =
+        sum.terms.is_empty() and is_end(after_numeral) and not could_continue_number(after_numeral)
       if not is_alone { fail missing_unit(numeral, after_numeral) }
-      amount.push(Part { number, unit: Unit.one() })
-      return (amount, after_numeral)
+      sum.push(Term { number, unit: Unit.one() })
+      return (sum, after_numeral)
     }
 
-    amount.push(Part { number, unit })
-    if is_end(rest) { return (amount, rest) }
+    sum.push(Term { number, unit })
+    if is_end(rest) { return (sum, rest) }
     lead = skip_spaces(rest)
     next = skip_separator(lead)
   }
