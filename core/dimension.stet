@@ -15,7 +15,7 @@ Dimension is Equal
 // Prints as "length/time^2".
 Dimension is Shown {
   fn text(self) -> Text {
-    if @is_scalar() { "scalar" } else { @spell(base => base.name) }
+    if @is_scalar() { "scalar" } else { @formula(base => base.name) }
   }
 }
 
@@ -98,9 +98,9 @@ fn Dimension.times_power(self, other: Dimension, power: Int) -> Dimension fails 
 }
 
 // Returns the dimension in terms of its base units, as in "m/s^2", or "1" for a scalar.
-pub fn Dimension.base_symbol(self) -> Text { @spell(base => base.symbol) }
+pub fn Dimension.base_symbol(self) -> Text { @formula(base => base.symbol) }
 
-fn Dimension.spell(self, word_for: fn(BaseDimension) -> Text) -> Text {
+fn Dimension.formula(self, word_for: fn(BaseDimension) -> Text) -> Text {
   var above = List<Text>(), below = List<Text>()
   for entry in @exponents.entry_list().sorted_by(entry => (entry.key.name, entry.key.symbol)) {
     word = word_for(entry.key)

@@ -1,6 +1,6 @@
 // Mixed-unit display. An amount is rounded once, to a whole number of steps, and only then shared
 // among the units. Rounding each part by itself is what leads to 5 ft 12 in.
-part format_text, format_spelling, format_lemmas
+part format_text, format_text_spec, format_lemmas
 
 import big { Integer, Nat }
 import ./carry { Carried, carry, worth, worth_grows }

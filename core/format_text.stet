@@ -28,7 +28,7 @@ pub fn Format.reading_text(self, reading: Reading) -> Text
 fn Format.write(self, parts: Parts) -> Text {
   require parts.amounts.size == @units.size
   proved require @is_writable(parts)
-  claim @spells(parts, result)
+  claim @is_text_of(parts, result)
 
   var pieces = List<Text>()
   for i, amount in parts.amounts {

@@ -39,7 +39,7 @@ fn parse_unsigned(text: Str) -> Fraction? {
   if text.has('/') { parse_ratio(text) } else { parse_decimal(text) }
 }
 
-// Spells out a fraction character.
+// The ratio that a fraction character stands for.
 table ratio_of(character: Char) -> Str? {
   '¼'  => "1/4"
   '½'  => "1/2"

@@ -1,13 +1,14 @@
-// Joins symbols to each other, and to numbers. A user can declare any symbol, such as "m/s", "N m"
-// or "1/4 cup", so each is put in parentheses wherever it could otherwise be misread.
+// Joins words to each other, and to numbers. A word is a unit's symbol or its plural. A user can
+// declare any word, such as "m/s", "N m" or "1/4 cup", so each is put in parentheses wherever it
+// could otherwise be misread.
 import unicode
 
-// Writes a number with its symbol. A plain number needs none, and 3 of "1/4 cup" isn't 3 1/4 cup.
-pub fn label(number: Str, gap: Str, symbol: Str) -> Text {
-  claim result == number.bytes + suffix(gap, symbol)
+// Writes a number with its word. A plain number needs none, and 3 of "1/4 cup" isn't 3 1/4 cup.
+pub fn label(number: Str, gap: Str, word: Str) -> Text {
+  claim result == number.bytes + suffix(gap, word)
 
-  if is_bare(symbol) { return number }
-  if starts_like_number(symbol) { "{number}{gap}({symbol})" } else { "{number}{gap}{symbol}" }
+  if is_bare(word) { return number }
+  if starts_like_number(word) { "{number}{gap}({word})" } else { "{number}{gap}{word}" }
 }
 
 // Whether the text starts with a digit, a point or a fraction character.
@@ -18,13 +19,13 @@ pub fn starts_like_number(text: Str) -> Bool {
   rest.next_char() is some('0'..='9' | '.' | '¼'..='¾' | '⅐'..='⅞')
 }
 
-// What follows a number of this symbol.
-pub spec fn suffix(gap: [u8], symbol: [u8]) -> [u8] {
+// What follows a number of this word.
+pub spec fn suffix(gap: [u8], word: [u8]) -> [u8] {
   // What comes after the gap can't be taken for more of the number.
   claim if result.size > gap.size { not could_be_number(result[gap.size..]) }
 
-  if symbol == "1" or symbol == "" { return "" }
-  if could_be_number(symbol) { gap + "(" + symbol + ")" } else { gap + symbol }
+  if word == "1" or word == "" { return "" }
+  if could_be_number(word) { gap + "(" + word + ")" } else { gap + word }
 }
 
 // The longer cases are ¼ to ¾, and ⅐ to ⅞, in UTF-8.
@@ -33,9 +34,9 @@ spec fn could_be_number(text: [u8]) -> Bool {
 }
 
 // A thousand m^2 is k(m^2), and not km^2.
-pub fn prefixed(prefix: Str, symbol: Str) -> Text { "{prefix}{grouped(symbol, :word)}" }
+pub fn prefixed(prefix: Str, word: Str) -> Text { "{prefix}{grouped(word, :plain)}" }
 
-pub fn power(symbol: Str, exponent: i128) -> Text { "{operand(symbol, :word)}^{exponent}" }
+pub fn power(symbol: Str, exponent: i128) -> Text { "{operand(symbol, :plain)}^{exponent}" }
 
 pub fn product(factors: [Text]) -> Text {
   match factors {
@@ -49,24 +50,24 @@ pub fn quotient(above: Str, below: Str) -> Text {
   "{operand(above, :product)}/{operand(below, :power)}"
 }
 
-// Whether the symbol stands for a plain number.
-fn is_bare(symbol: Str) -> Bool { symbol == "1" or symbol.is_empty() }
+// Whether the word stands for a plain number.
+fn is_bare(word: Str) -> Bool { word == "1" or word.is_empty() }
 
-// What a symbol may be read as, from the most tightly bound to the least.
-type Form = word | power | product | anything
+// What a word may be read as, from the most tightly bound to the least.
+type Form = plain | power | product | anything
 
 fn operand(symbol: Str, loosest: Form) -> Text {
   if is_bare(symbol) { "1" } else { grouped(symbol, loosest) }
 }
 
-// Adds parentheses if the symbol is bound less tightly than `loosest`.
-fn grouped(symbol: Str, loosest: Form) -> Text {
+// Adds parentheses if the word is bound less tightly than `loosest`.
+fn grouped(word: Str, loosest: Form) -> Text {
   // An exponent's minus sign isn't the hyphen of "ft-lb".
-  characters = symbol.replace("^-", "^").char_list()
-  if is_bare(symbol) or characters.all(character => Int(form_of(character)) <= Int(loosest)) {
-    symbol
+  characters = word.replace("^-", "^").char_list()
+  if is_bare(word) or characters.all(character => Int(form_of(character)) <= Int(loosest)) {
+    word
   } else {
-    "({symbol})"
+    "({word})"
   }
 }
 
@@ -82,7 +83,7 @@ const in_powers = "^()0123456789⁻⁰¹²³⁴⁵⁶⁷⁸⁹".char_list()
 // A character that isn't known could be an operator, and needless parentheses mislead no one.
 fn form_of(character: Char) -> Form {
   is_currency = unicode.category(character) is :currency_symbol
-  if is_letter_or_mark(character) or is_currency or signs.has(character) { return :word }
+  if is_letter_or_mark(character) or is_currency or signs.has(character) { return :plain }
   if in_powers.has(character) { return :power }
   if character == '·' { :product } else { :anything }
 }

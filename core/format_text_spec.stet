@@ -4,12 +4,12 @@ part of format
 // Whether the text gives the amount after a single rounding, with nothing left to carry.
 pub spec fn Format.shows(self, exact: Ratio, text: [u8]) -> Bool {
   any parts: Parts {
-    @splits(exact, parts) and parts.is_carried(@units) and @spells(parts, text)
+    @splits(exact, parts) and parts.is_carried(@units) and @is_text_of(parts, text)
   }
 }
 
 // Whether the text is the parts' sign, and then a piece for each part that's shown.
-spec fn Format.spells(self, parts: Parts, text: [u8]) -> Bool {
+spec fn Format.is_text_of(self, parts: Parts, text: [u8]) -> Bool {
   sign = if parts.is_negative { "-" } else { "" }
   any pieces: List<Text> {
     @are_pieces(parts, pieces, parts.amounts.size) and text == sign + pieces.join(@style.separator)
