@@ -39,6 +39,8 @@ fn parse_unsigned(text: Str) -> Fraction? {
   if text.has('/') { parse_ratio(text) } else { parse_decimal(text) }
 }
 
+pub fn is_fraction_character(character: Char) -> Bool { ratio_of(character) is not none }
+
 // The ratio that a fraction character stands for.
 table ratio_of(character: Char) -> Str? {
   '¼'  => "1/4"
@@ -136,7 +138,7 @@ pub fn split_numeral(text: Str) -> (Str, Str)? {
 
 fn after_fraction(text: Str) -> Str? {
   var rest = text
-  if ratio_of(try rest.next_char()) is not none { return rest }
+  if is_fraction_character(try rest.next_char()) { return rest }
   after_digits(try (try after_digits(text)).strip_prefix("/"))
 }
 

@@ -2,6 +2,7 @@
 // declare any word, such as "m/s", "N m" or "1/4 cup", so each is put in parentheses wherever it
 // could otherwise be misread.
 import unicode
+import ./fraction { is_fraction_character }
 
 // Writes a number with its word. A plain number needs none, and 3 of "1/4 cup" isn't 3 1/4 cup.
 pub fn label(number: Str, gap: Str, word: Str) -> Text {
@@ -11,12 +12,16 @@ pub fn label(number: Str, gap: Str, word: Str) -> Text {
   if starts_like_number(word) { "{number}{gap}({word})" } else { "{number}{gap}{word}" }
 }
 
+// What `label` writes after a number and its gap. A vocabulary looks for this in text, which is why
+// a display reads back.
+pub fn as_written(word: Str) -> Text { label("", "", word) }
+
 // Whether the text starts with a digit, a point or a fraction character.
 pub fn starts_like_number(text: Str) -> Bool {
   claim result == could_be_number(text)
 
   var rest = text
-  rest.next_char() is some('0'..='9' | '.' | '¼'..='¾' | '⅐'..='⅞')
+  rest.next_char() is some(first) and (first is '0'..='9' | '.' or is_fraction_character(first))
 }
 
 // What follows a number of this word.
@@ -28,7 +33,8 @@ pub spec fn suffix(gap: [u8], word: [u8]) -> [u8] {
   if could_be_number(word) { gap + "(" + word + ")" } else { gap + word }
 }
 
-// The longer cases are ¼ to ¾, and ⅐ to ⅞, in UTF-8.
+// The longer cases are ¼ to ¾, and ⅐ to ⅞, in UTF-8. The claim on `starts_like_number` holds only
+// if those are the characters that `ratio_of` lists, in numerals.stet.
 spec fn could_be_number(text: [u8]) -> Bool {
   text is ['0'..='9' | '.', ..] | [0xc2, 0xbc..=0xbe, ..] | [0xe2, 0x85, 0x90..=0x9e, ..]
 }

@@ -9,7 +9,7 @@ import ./fraction {
 import ./quantity { Quantity }
 import ./reading { Reading }
 import ./spaces { next_squeezed, skip_spaces, squeezed }
-import ./symbols { is_letter_or_mark, starts_like_number }
+import ./symbols { as_written, is_letter_or_mark, starts_like_number }
 import ./text_error { TextError }
 import ./unit { FactorNotPositive, Prefix, Unit }
 import ./written_sum { Term, WrittenSum }
@@ -102,10 +102,6 @@ fn Vocabulary.add(edit self, spelling: Str, unit: Unit) fails VocabularyError {
 
   @spellings.add(plain)
   @longest = max(@longest, written.size)
-}
-
-fn as_written(spelling: Str) -> Text {
-  if starts_like_number(spelling) { "({spelling})" } else { spelling }
 }
 
 // A spelling such as "ft 3" would swallow the next part's number in "5 ft 3 in".
