@@ -6,6 +6,7 @@ import ./dimension { Incompatible }
 import ./fraction {
   DivisionByZero, Fraction, NotANumber, Overflow, split_leading_sign, split_numeral,
 }
+import ./punctuation { punctuation_of }
 import ./quantity { Quantity }
 import ./reading { Reading }
 import ./spaces { next_squeezed, skip_spaces, squeezed }

@@ -37,15 +37,12 @@ fn is_end_in_line(rest: Str) -> Bool {
 }
 
 fn could_join_numbers(character: Char) -> Bool {
-  character.is_space() or character is ',' | '+' | '-' | '−' | '–' | '—'
+  character.is_space() or punctuation_of(character).joins_numbers
 }
 
 // Whether this could be more of the number before it, as in "1 / 2 cup" or "10 ³".
 fn could_continue_number(rest: Str) -> Bool {
-  starts_with_char(
-    skip_spaces(rest),
-    next => next is '/' | '\u{2044}' | '⁰' | '¹' | '²' | '³' | '⁴'..='⁹',
-  )
+  starts_with_char(skip_spaces(rest), next => punctuation_of(next).continues_number)
 }
 
 // Reads terms until `is_end` accepts what follows them, and returns that too.
@@ -97,14 +94,15 @@ fn Vocabulary.split_unit(self, text: Str) -> (Unit, Str)? {
 }
 
 fn skip_separator(text: Str) -> Str {
-  start = skip_spaces(text)
-  skip_spaces(start.strip_prefix("+") else start.trim_prefix(","))
+  var rest = text
+  has_separator = rest.next_char() is some(first) and punctuation_of(first).separates
+  if has_separator { skip_spaces(rest) } else { text }
 }
 
 // Says what's wrong when no known spelling follows a number.
 fn missing_unit(numeral: Str, rest: Str) -> TextError {
   next = skip_spaces(rest)
-  could_be_unit = starts_with_char(next, first => first is not '+' | '-' | '−' | ',' | '/')
+  could_be_unit = starts_with_char(next, first => punctuation_of(first).could_start_unit)
     and not starts_like_number(next)
   if could_be_unit {
     :unknown_unit(first_unit(next))
@@ -118,7 +116,7 @@ fn first_unit(text: Str) -> Str {
   var is_inside = false
   for (at, character) in unicode.char_indices(text) {
     if character is '(' | ')' { is_inside = character == '(' }
-    if not is_inside and (character.is_space() or character is '+' | ',') {
+    if not is_inside and (character.is_space() or punctuation_of(character).separates) {
       return text.first_bytes(at)
     }
   }
