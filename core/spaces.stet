@@ -1,4 +1,5 @@
-// In spellings and text, any run of white space counts as one space.
+// Steps through text by characters. In spellings and text, any run of white space counts as one
+// space.
 import unicode
 
 pub fn skip_spaces(text: Str) -> Str {
@@ -21,4 +22,9 @@ pub fn squeezed(text: Str) -> Text {
   var rest = text, out = ""
   while next_squeezed(edit rest) is some(character) { out.push_char(character) }
   out
+}
+
+pub fn starts_with_char(text: Str, matches: fn(Char) -> Bool) -> Bool {
+  var rest = text
+  rest.next_char() is some(first) and matches(first)
 }

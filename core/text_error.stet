@@ -1,4 +1,8 @@
-// Why a text couldn't be read as an amount.
+// Why a text couldn't be read as an amount, and which piece of it is quoted.
+import unicode
+import ./punctuation { punctuation_of }
+import ./spaces { skip_spaces, starts_with_char }
+import ./symbols { starts_like_number }
 
 pub type TextError =
   // This follows a number, and isn't in the vocabulary.
@@ -22,4 +26,36 @@ TextError is Shown {
       :different_zeros => "a reading can't be given in units that have different zeros"
     }
   }
+}
+
+// Quotes the text from its fault.
+pub fn malformed_at(text: Str) -> TextError { :malformed(up_to_space(text)) }
+
+// Says what's wrong when no known spelling follows a number.
+pub fn missing_unit(numeral: Str, rest: Str) -> TextError {
+  next = skip_spaces(rest)
+  could_be_unit = starts_with_char(next, first => punctuation_of(first).could_start_unit)
+    and not starts_like_number(next)
+  if could_be_unit {
+    :unknown_unit(first_unit(next))
+  } else {
+    :malformed(numeral + up_to_space(rest))
+  }
+}
+
+// Returns what was meant as a unit, such as "meters" or "(1/3 cup)".
+fn first_unit(text: Str) -> Str {
+  var is_inside = false
+  for (at, character) in unicode.char_indices(text) {
+    if character is '(' | ')' { is_inside = character == '(' }
+    if not is_inside and (character.is_space() or punctuation_of(character).separates) {
+      return text.first_bytes(at)
+    }
+  }
+
+  text
+}
+
+fn up_to_space(text: Str) -> Str {
+  unicode.split_prefix_where(text, character => not character.is_space()).0
 }

@@ -9,9 +9,9 @@ import ./fraction {
 import ./punctuation { punctuation_of }
 import ./quantity { Quantity }
 import ./reading { Reading }
-import ./spaces { next_squeezed, skip_spaces, squeezed }
-import ./symbols { as_written, is_letter_or_mark, starts_like_number }
-import ./text_error { TextError }
+import ./spaces { next_squeezed, skip_spaces, squeezed, starts_with_char }
+import ./symbols { as_written, is_letter_or_mark }
+import ./text_error { TextError, malformed_at, missing_unit }
 import ./unit { FactorNotPositive, Prefix, Unit }
 import ./written_sum { Term, WrittenSum }
 
