@@ -17,6 +17,8 @@ pub fn Vocabulary.parse_reading(self, text: Str) -> Reading
 // without its leading spaces.
 pub fn Vocabulary.parse_leading_quantity(self, line: Str) -> (Quantity, Str)
     fails TextError | Incompatible | DivisionByZero | Overflow {
+  from line
+
   (sum, rest) = @split_sum(line, :start_of_line)
   (sum.quantity(), skip_spaces(rest))
 }
@@ -24,6 +26,8 @@ pub fn Vocabulary.parse_leading_quantity(self, line: Str) -> (Quantity, Str)
 // The same for a reading, as in "21.5 °C probe 4".
 pub fn Vocabulary.parse_leading_reading(self, line: Str) -> (Reading, Str)
     fails TextError | Incompatible | DivisionByZero | Overflow {
+  from line
+
   (sum, rest) = @split_sum(line, :start_of_line)
   (sum.reading(), skip_spaces(rest))
 }
@@ -34,6 +38,7 @@ type Extent = whole_text | start_of_line
 // Reads terms until the amount can end, and returns the text after them too.
 fn Vocabulary.split_sum(self, text: Str, extent: Extent) -> (WrittenSum, Str)
     fails TextError | Incompatible | DivisionByZero | Overflow {
+  from text
   claim if succeeds { result.0.terms.size > 0 }
   claim terminates
 

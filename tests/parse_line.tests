@@ -1,8 +1,8 @@
 // Reading the start of a line, and where its amount may end.
 import quantities { Fraction, Incompatible, Quantity, TextError, Unit }
 import ./fixtures {
-  cup, cups, foot, gram, hindi_gram, household, inch, kelvin, known, listing, meter, quantity_of,
-  reading_of,
+  celsius, cup, cups, foot, gram, hindi_gram, household, inch, kelvin, known, listing, meter,
+  quantity_of, reading_of,
 }
 
 test "the start of a line is read, and the rest is given back" {
@@ -22,6 +22,16 @@ test "the start of a line is read, and the rest is given back" {
 
   expect known.parse_leading_reading("21.5 °C probe 4") == (reading_of("294.65", kelvin), "probe 4")
   expect known.parse_leading_reading("1 °C 1 °F probe") fails TextError.different_zeros
+}
+
+// This only compiles if the rests borrow from nothing but the line.
+fn rests_of(line: Str) -> (Str, Str) {
+  vocabulary = listing([celsius])
+  (vocabulary.parse_leading_quantity(line).1, vocabulary.parse_leading_reading(line).1)
+}
+
+test "the rest of a line outlives the vocabulary" {
+  expect rests_of("21.5 °C probe 4") == ("probe 4", "probe 4")
 }
 
 test "an amount ends at a space, a comma or the line's end" {
