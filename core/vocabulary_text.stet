@@ -70,7 +70,8 @@ fn can_end(extent: Extent, rest: Str, has_unit: Bool) -> Bool {
 }
 
 fn is_at_break(rest: Str) -> Bool {
-  rest.is_empty() or starts_with_char(rest, next => next.is_space() or next == ',')
+  rest.is_empty()
+    or starts_with_char(rest, next => next.is_space() or punctuation_of(next).is_break)
 }
 
 fn leads_to_number(rest: Str) -> Bool {
