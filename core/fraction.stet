@@ -1,5 +1,5 @@
 // Exact fractions, which every amount, factor and zero is made of.
-part numerals, powers, total
+part numerals, powers, reduced, total
 
 import big { Integer, Nat }
 import ./gcd as euclid { gcd }
@@ -71,41 +71,6 @@ internal fn Fraction.from_nat(number: Nat) -> Fraction fails Overflow {
   Fraction { numerator: number.to_integer(), denominator: Integer.from_int(1) }
 }
 
-fn reduce(top: Integer, bottom: Integer) -> Fraction fails Overflow {
-  proved require bottom.value() > 0
-
-  reduce_by(top, bottom, euclid.of_nats(top.magnitude, bottom.magnitude))
-}
-
-// All arithmetic ends here, so only an answer in lowest terms is ever held to the limit.
-fn reduce_by(top: Integer, bottom: Integer, common: Nat) -> Fraction fails Overflow {
-  proved require bottom.value() > 0 and common.value() == gcd(top.value().abs(), bottom.value())
-  claim succeeds == fits(top.value(), bottom.value())
-  claim if succeeds { result.equals(top.value(), bottom.value()) }
-  claim if succeeds { result.top().sign() == top.value().sign() }
-
-  proof euclid.divides_both(top.value().abs(), bottom.value())
-  proof euclid.reduces(top.value().abs(), bottom.value())
-  (above, below) = lowest_terms(top.magnitude, bottom.magnitude, common)
-  if above.bit_length() > max_bits or below.bit_length() > max_bits { fail Overflow {} }
-
-  Fraction {
-    numerator: Integer.from_sign_and_magnitude(top.negative, above),
-    denominator: below.to_integer(),
-  }
-}
-
-fn lowest_terms(top: Nat, bottom: Nat, common: Nat) -> (Nat, Nat) {
-  spec divisor = gcd(top.value(), bottom.value())
-
-  proved require bottom.value() > 0 and common.value() == divisor
-  claim result.0.value() == top.value() / divisor and result.1.value() == bottom.value() / divisor
-
-  above = top.div_rem(common)?.quotient else panic("a gcd is positive")
-  below = bottom.div_rem(common)?.quotient else panic("a gcd is positive")
-  (above, below)
-}
-
 pub fn Fraction.is_whole(self) -> Bool {
   claim result == (@bottom() == 1)
 
@@ -142,10 +107,7 @@ pub fn Fraction.add(self, other: Fraction) -> Fraction fails Overflow {
   claim succeeds == sum_fits(self, other)
   claim if succeeds { result.is_sum(self, other) }
 
-  sum = @numerator.mul(other.denominator).add(other.numerator.mul(@denominator))
-  common = euclid.of_sum(sum.magnitude, @denominator.magnitude, other.denominator.magnitude)
-  proof euclid.cancels_in_sum(@top(), @bottom(), other.top(), other.bottom())
-  reduce_by(sum, @denominator.mul(other.denominator), common)
+  reduced_sum(@numerator, @denominator, other).into_fraction()
 }
 
 pub fn Fraction.sub(self, other: Fraction) -> Fraction fails Overflow {

@@ -4,13 +4,12 @@ part of fraction
 // The numerator may pass `max_bits`, since a sum can be too large when its mean isn't, and it only
 // gains a bit each time that the count doubles. The denominator is held to the limit, because it
 // could grow by thousands of bits with each term.
-internal type Total { numerator: Integer, denominator: Integer }
-  claim @denominator.value() > 0 and gcd(@numerator.value().abs(), @denominator.value()) == 1
+internal type Total { sum: Reduced }
 
 internal fn Total.zero() -> Total {
   claim result.ratio() == Ratio { top: 0, bottom: 1 }
 
-  Total { numerator: Integer.from_int(0), denominator: Integer.from_int(1) }
+  Total { sum: Reduced { numerator: Integer.from_int(0), denominator: Integer.from_int(1) } }
 }
 
 internal fn Total.add(self, term: Fraction) -> Total fails Overflow {
@@ -19,19 +18,9 @@ internal fn Total.add(self, term: Fraction) -> Total fails Overflow {
   claim succeeds == exact.denominator_fits()
   claim if succeeds { result.ratio().equals(exact) }
 
-  top = @numerator.mul(term.denominator).add(term.numerator.mul(@denominator))
-  bottom = @denominator.mul(term.denominator)
-  common = euclid.of_sum(top.magnitude, @denominator.magnitude, term.denominator.magnitude)
-  proof euclid.cancels_in_sum(@ratio().top, @ratio().bottom, term.top(), term.bottom())
-  proof euclid.divides_both(top.value().abs(), bottom.value())
-  proof euclid.reduces(top.value().abs(), bottom.value())
-  (above, below) = lowest_terms(top.magnitude, bottom.magnitude, common)
-  if below.bit_length() > max_bits { fail Overflow {} }
-
-  Total {
-    numerator: Integer.from_sign_and_magnitude(top.negative, above),
-    denominator: below.to_integer(),
-  }
+  sum = reduced_sum(@sum.numerator, @sum.denominator, term)
+  if is_over_limit(sum.denominator) { fail Overflow {} }
+  Total { sum }
 }
 
 internal fn Total.divided_by(self, count: Int) -> Fraction fails Overflow {
@@ -39,11 +28,11 @@ internal fn Total.divided_by(self, count: Int) -> Fraction fails Overflow {
   claim succeeds == fits(@ratio().top, @ratio().bottom * count)
   claim if succeeds { result.equals(@ratio().top, @ratio().bottom * count) }
 
-  reduce(@numerator, @denominator.mul_int(count))
+  reduce(@sum.numerator, @sum.denominator.mul_int(count))
 }
 
 internal spec fn Total.ratio(self) -> Ratio {
-  Ratio { top: @numerator.value(), bottom: @denominator.value() }
+  Ratio { top: @sum.numerator.value(), bottom: @sum.denominator.value() }
 }
 
 pub spec fn Ratio.equals(self, other: Ratio) -> Bool { @top * other.bottom == other.top * @bottom }
