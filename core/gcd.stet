@@ -13,19 +13,15 @@ pub spec fn gcd(a: Int, b: Int) -> Int {
 pub fn of_nats(a: Nat, b: Nat) -> Nat {
   claim result.value() == gcd(a.value(), b.value())
 
-  // Most amounts fit in a word, and then nothing need be copied.
-  if a.to_u64() is some(x) and b.to_u64() is some(y) { return Nat.from_u64(of_words(x, y)) }
+  // Most amounts are small, and then nothing need be copied.
+  if of_small(a, b) is some(common) { return common }
 
   var dividend = copy a, divisor = copy b
   loop {
     invariant gcd(dividend.value(), divisor.value()) == gcd(a.value(), b.value())
     decreases divisor.value()
 
-    // Once both fit in a word, the remaining steps needn't allocate.
-    if dividend.to_u64() is some(x) and divisor.to_u64() is some(y) {
-      return Nat.from_u64(of_words(x, y))
-    }
-
+    if of_small(dividend, divisor) is some(common) { return common }
     division = dividend.div_rem(divisor) else return dividend
     dividend = replace(edit divisor, division.remainder)
   }
@@ -41,6 +37,9 @@ pub fn of_sum(numerator: Nat, b: Nat, d: Nat) -> Nat {
   shared = of_nats(b, d)
   of_nats(numerator, shared.mul(shared))
 }
+
+// Returns the gcd if both numbers fit in a u64, where Euclid's steps needn't allocate.
+fn of_small(a: Nat, b: Nat) -> Nat? { Nat.from_u64(of_words(try a.to_u64(), try b.to_u64())) }
 
 fn of_words(a: u64, b: u64) -> u64 {
   claim result == gcd(a, b)
@@ -59,6 +58,7 @@ fn of_words(a: u64, b: u64) -> u64 {
   dividend
 }
 
+// The gcd divides both of its numbers.
 pub proof fn divides_both(a: Int, b: Int) {
   require a >= 0, b >= 0, a > 0 or b > 0
   decreases b
@@ -73,6 +73,7 @@ pub proof fn divides_both(a: Int, b: Int) {
   }
 }
 
+// Multiplying both numbers by a factor multiplies their gcd by it.
 pub proof fn scales(a: Int, b: Int, factor: Int) {
   require a >= 0, b >= 0, factor > 0
   decreases b
@@ -121,6 +122,7 @@ pub proof fn powers_are_coprime(a: Int, b: Int, n: Int) {
   power_is_coprime(b, a.power(n), n)
 }
 
+// Two numbers are coprime if their gcd is 1. If a is coprime to b, so is each power of a.
 proof fn power_is_coprime(a: Int, b: Int, n: Int) {
   require a >= 0, b >= 0, gcd(a, b) == 1
   decreases n
@@ -132,6 +134,7 @@ proof fn power_is_coprime(a: Int, b: Int, n: Int) {
   }
 }
 
+// If a and b are each coprime to c, so is their product.
 proof fn product_is_coprime(a: Int, b: Int, c: Int) {
   require a >= 0, b >= 0, c >= 0, gcd(a, c) == 1, gcd(b, c) == 1
   claim gcd(a * b, c) == 1
@@ -168,6 +171,8 @@ pub proof fn cancels_in_sum(a: Int, b: Int, c: Int, d: Int) {
   ignores_coprime(top, shared, x)
 }
 
+// The numerator of a/(x * shared) + c/(y * shared), over shared * x * y, is coprime to x, if the
+// first fraction is in lowest terms and y is coprime to x.
 proof fn sum_is_coprime(a: Int, x: Int, c: Int, y: Int, shared: Int) {
   require x > 0, y > 0, shared > 0, gcd(a.abs(), x * shared) == 1, gcd(y, x) == 1
   claim gcd((a * y + c * x).abs(), x) == 1
@@ -177,6 +182,7 @@ proof fn sum_is_coprime(a: Int, x: Int, c: Int, y: Int, shared: Int) {
   shifted_is_coprime(a * y, x, c)
 }
 
+// A number that's coprime to a product is coprime to a factor of it.
 proof fn factor_is_coprime(a: Int, b: Int, c: Int) {
   require a >= 0, b > 0, c > 0, gcd(a, b * c) == 1
   claim gcd(a, b) == 1
@@ -186,6 +192,7 @@ proof fn factor_is_coprime(a: Int, b: Int, c: Int) {
   scales(a / common, b / common * c, common)
 }
 
+// A number that's coprime to b stays so when a multiple of b is added to it.
 proof fn shifted_is_coprime(a: Int, b: Int, count: Int) {
   require b > 0, gcd(a.abs(), b) == 1
   claim gcd((a + count * b).abs(), b) == 1
@@ -198,6 +205,7 @@ proof fn shifted_is_coprime(a: Int, b: Int, count: Int) {
   scales(quotient.abs(), b / common, common)
 }
 
+// Multiplying b by a number that's coprime to a doesn't change the gcd of a and b.
 proof fn ignores_coprime(a: Int, b: Int, c: Int) {
   require a >= 0, b > 0, c > 0, gcd(a, c) == 1
   claim gcd(a, b * c) == gcd(a, b)
