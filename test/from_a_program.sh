@@ -1,5 +1,5 @@
 #!/bin/sh
-# Adds the package to a new program, as a user would. README.md's example has to print what its
+# Adds the package to a new program, as a user would. README.md's examples have to print what their
 # comments say, and code that takes a reading for a difference mustn't build.
 set -e
 package=$(pwd)
@@ -8,13 +8,18 @@ trap 'rm -rf "$work"' EXIT
 cd "$work"
 mkdir src
 cp "$package/package.stet" .
-sed -n '/^```stet$/,/^```$/p' "$package/README.md" | grep -v '^```' > src/main.stet
+echo 'fn main() {}' > src/main.stet
 stet add "$package" lab/quantities
 
-stet build src/main.stet --dev -o example
-sed -n 's|.*  // ||p' src/main.stet > expected
-test -s expected
-./example | diff expected -
+examples=$(grep -c '^```stet$' "$package/README.md")
+for number in $(seq "$examples"); do
+  awk -v wanted="$number" '/^```/ { inside = $0 == "```stet" && ++seen == wanted; next } inside' \
+    "$package/README.md" > src/main.stet
+  sed -n 's|.*)  // ||p' src/main.stet > expected
+  test -s expected
+  stet run src/main.stet > printed
+  diff expected printed
+done
 
 build_with() {
   cat > src/main.stet <<END
